@@ -14,3 +14,36 @@ fn Ring.plain_write(edit self, bytes: [u8]) -> Size {
 
   accepted
 }
+
+fn Ring.plain_read(edit self, edit out: [u8]) -> Size {
+  var moved: Size = 0
+  while moved < out.size and @count > 0 {
+    out[moved] = @storage[@read_position]
+    @read_position = (@read_position + 1) % @storage.size
+    @count -= 1
+    moved += 1
+  }
+
+  moved
+}
+
+fn Ring.plain_peek(self, edit out: [u8]) -> Size {
+  var copied: Size = 0
+  while copied < out.size and copied < @count {
+    out[copied] = @storage[(@read_position + copied) % @storage.size]
+    copied += 1
+  }
+
+  copied
+}
+
+fn Ring.plain_discard(edit self, length: Size) -> Size {
+  var dropped: Size = 0
+  while dropped < length and @count > 0 {
+    @read_position = (@read_position + 1) % @storage.size
+    @count -= 1
+    dropped += 1
+  }
+
+  dropped
+}

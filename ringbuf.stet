@@ -44,6 +44,41 @@ pub fn Ring.write(edit self, bytes: [u8]) -> Size {
   accepted
 }
 
+// Moves the oldest bytes to the start of `out`, until it's full or the ring is empty, and returns
+// how many that was. The rest of `out` is left alone.
+pub fn Ring.read(edit self, edit out: [u8]) -> Size {
+  tested claim same as Ring.plain_read
+
+  @discard(@peek(edit out))
+}
+
+// Like `read`, but leaves the bytes in the ring.
+pub fn Ring.peek(self, edit out: [u8]) -> Size {
+  tested claim same as Ring.plain_peek
+
+  copied = min(out.size, @count)
+  until_end = @storage.size - @read_position
+  if copied <= until_end {
+    out[..copied].copy_from(@storage[@read_position..@read_position + copied])
+  } else {
+    out[..until_end].copy_from(@storage[@read_position..])
+    out[until_end..copied].copy_from(@storage[..copied - until_end])
+  }
+
+  copied
+}
+
+// Drops the oldest `length` bytes, or all of them if fewer are waiting. Returns how many it
+// dropped.
+pub fn Ring.discard(edit self, length: Size) -> ignorable Size {
+  tested claim same as Ring.plain_discard
+
+  dropped = min(length, @count)
+  @read_position = @position_after(dropped)
+  @count -= dropped
+  dropped
+}
+
 // Returns the place in the storage that's `offset` bytes past the read position. That's less than
 // two laps from the start, so a subtraction does the work of a much slower division.
 fn Ring.position_after(self, offset: Size) -> Size {
