@@ -28,10 +28,19 @@ pub fn Ring.is_full(self) -> Bool { @count == @storage.size }
 
 // Adds as many of the bytes as fit, and returns how many that was. The caller keeps the rest.
 pub fn Ring.write(edit self, bytes: [u8]) -> Size {
-  tested claim same as Ring.plain_write
+  claim same as Ring.plain_write
 
   accepted = min(bytes.size, @free_space())
   start = @position_after(@count)
+
+  // After i passes, the plain version has stored the first i bytes, and changed nothing else.
+  prove every i in 0..accepted + 1 {
+    Ring.plain_write.after(i).accepted == i
+      and Ring.plain_write.after(i).self.count == @count + i
+      and Ring.plain_write.after(i).self.read_position == @read_position
+      and is_overwritten(Ring.plain_write.after(i).self.storage, @storage, start, bytes[..i])
+  }
+
   until_end = @storage.size - start
   if accepted <= until_end {
     @storage[start..start + accepted].copy_from(bytes[..accepted])
@@ -47,14 +56,23 @@ pub fn Ring.write(edit self, bytes: [u8]) -> Size {
 // Moves the oldest bytes to the start of `out`, until it's full or the ring is empty, and returns
 // how many that was. The rest of `out` is left alone.
 pub fn Ring.read(edit self, edit out: [u8]) -> Size {
-  tested claim same as Ring.plain_read
+  claim same as Ring.plain_read
+
+  // After i passes, the plain version has moved the oldest i bytes, and changed nothing else.
+  prove every i in 0..min(out.size, @count) + 1 {
+    Ring.plain_read.after(i).moved == i
+      and Ring.plain_read.after(i).self.count == @count - i
+      and Ring.plain_read.after(i).self.read_position == @position_after(i)
+      and Ring.plain_read.after(i).self.storage == @storage
+      and Ring.plain_read.after(i).out == @contents()[..i] + out[i..]
+  }
 
   @discard(@peek(edit out))
 }
 
 // Like `read`, but leaves the bytes in the ring.
 pub fn Ring.peek(self, edit out: [u8]) -> Size {
-  tested claim same as Ring.plain_peek
+  claim same as Ring.plain_peek
 
   copied = min(out.size, @count)
   until_end = @storage.size - @read_position
@@ -71,9 +89,18 @@ pub fn Ring.peek(self, edit out: [u8]) -> Size {
 // Drops the oldest `length` bytes, or all of them if fewer are waiting. Returns how many it
 // dropped.
 pub fn Ring.discard(edit self, length: Size) -> ignorable Size {
-  tested claim same as Ring.plain_discard
+  claim same as Ring.plain_discard
 
   dropped = min(length, @count)
+
+  // After i passes, the plain version has dropped i bytes, and changed nothing else.
+  prove every i in 0..dropped + 1 {
+    Ring.plain_discard.after(i).dropped == i
+      and Ring.plain_discard.after(i).self.count == @count - i
+      and Ring.plain_discard.after(i).self.read_position == @position_after(i)
+      and Ring.plain_discard.after(i).self.storage == @storage
+  }
+
   @read_position = @position_after(dropped)
   @count -= dropped
   dropped
@@ -86,4 +113,17 @@ fn Ring.position_after(self, offset: Size) -> Size {
 
   position = @read_position + offset
   if position >= @storage.size { position - @storage.size } else { position }
+}
+
+// The waiting bytes, oldest first. Only claims can call this.
+pub spec fn Ring.contents(self) -> [u8] {
+  (@storage[@read_position..] + @storage[..@read_position])[..@count]
+}
+
+// Whether `after` is `before` with `bytes` laid over it from `start`, wrapping around its end.
+spec fn is_overwritten(after: [u8], before: [u8], start: Int, bytes: [u8]) -> Bool {
+  after.size == before.size and every at in 0..before.size {
+    offset = if at >= start { at - start } else { at + before.size - start }
+    after[at] == (bytes.get(offset) else before[at])
+  }
 }
