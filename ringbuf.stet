@@ -12,15 +12,22 @@ must not panic
 // The waiting bytes are the `count` that start at `read_position`, wrapping around the storage.
 pub type Ring { storage: List<u8>, pub readonly read_position: Size, pub readonly count: Size }
   where count <= storage.size and (read_position < storage.size or read_position == 0)
+  claim every pub method { @capacity() == (old self).capacity() }
 
 // Makes an empty ring. The capacity needn't be a power of two, and all of it can be used.
 pub fn Ring.new(capacity: Size) -> Ring {
+  claim result.capacity() == capacity and result.contents().size == 0
+
   Ring { storage: List.filled(capacity, u8(0)), read_position: 0, count: 0 }
 }
 
 pub fn Ring.capacity(self) -> Size { @storage.size }
 
-pub fn Ring.free_space(self) -> Size { @storage.size - @count }
+pub fn Ring.free_space(self) -> Size {
+  claim result == @capacity() - @contents().size
+
+  @storage.size - @count
+}
 
 pub fn Ring.is_empty(self) -> Bool { @count == 0 }
 
@@ -29,6 +36,8 @@ pub fn Ring.is_full(self) -> Bool { @count == @storage.size }
 // Adds as many of the bytes as fit, and returns how many that was. The caller keeps the rest.
 pub fn Ring.write(edit self, bytes: [u8]) -> Size {
   claim same as Ring.plain_write
+  claim result == min(bytes.size, (old self).free_space())
+  claim @contents() == (old self).contents() + bytes[..result]
 
   accepted = min(bytes.size, @free_space())
   start = @position_after(@count)
@@ -57,6 +66,9 @@ pub fn Ring.write(edit self, bytes: [u8]) -> Size {
 // how many that was. The rest of `out` is left alone.
 pub fn Ring.read(edit self, edit out: [u8]) -> Size {
   claim same as Ring.plain_read
+  claim result == min(out.size, old @count)
+  claim out == (old self).contents()[..result] + (old out)[result..]
+  claim @contents() == (old self).contents()[result..]
 
   // After i passes, the plain version has moved the oldest i bytes, and changed nothing else.
   prove every i in 0..min(out.size, @count) + 1 {
@@ -73,6 +85,8 @@ pub fn Ring.read(edit self, edit out: [u8]) -> Size {
 // Like `read`, but leaves the bytes in the ring.
 pub fn Ring.peek(self, edit out: [u8]) -> Size {
   claim same as Ring.plain_peek
+  claim result == min(out.size, @count)
+  claim out == @contents()[..result] + (old out)[result..]
 
   copied = min(out.size, @count)
   until_end = @storage.size - @read_position
@@ -90,6 +104,8 @@ pub fn Ring.peek(self, edit out: [u8]) -> Size {
 // dropped.
 pub fn Ring.discard(edit self, length: Size) -> ignorable Size {
   claim same as Ring.plain_discard
+  claim result == min(length, old @count)
+  claim @contents() == (old self).contents()[result..]
 
   dropped = min(length, @count)
 
@@ -117,6 +133,8 @@ fn Ring.position_after(self, offset: Size) -> Size {
 
 // The waiting bytes, oldest first. Only claims can call this.
 pub spec fn Ring.contents(self) -> [u8] {
+  claim result.size == @count and @count <= @capacity()
+
   (@storage[@read_position..] + @storage[..@read_position])[..@count]
 }
 
