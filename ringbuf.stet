@@ -38,6 +38,8 @@ pub fn Ring.write(edit self, bytes: [u8]) -> Size {
   claim same as Ring.plain_write
   claim result == min(bytes.size, (old self).free_space())
   claim @contents() == (old self).contents() + bytes[..result]
+  claim never allocates
+  claim never frees
 
   accepted = min(bytes.size, @free_space())
   start = @position_after(@count)
@@ -69,6 +71,8 @@ pub fn Ring.read(edit self, edit out: [u8]) -> Size {
   claim result == min(out.size, old @count)
   claim out == (old self).contents()[..result] + (old out)[result..]
   claim @contents() == (old self).contents()[result..]
+  claim never allocates
+  claim never frees
 
   // After i passes, the plain version has moved the oldest i bytes, and changed nothing else.
   prove every i in 0..min(out.size, @count) + 1 {
@@ -87,6 +91,8 @@ pub fn Ring.peek(self, edit out: [u8]) -> Size {
   claim same as Ring.plain_peek
   claim result == min(out.size, @count)
   claim out == @contents()[..result] + (old out)[result..]
+  claim never allocates
+  claim never frees
 
   copied = min(out.size, @count)
   until_end = @storage.size - @read_position
@@ -106,6 +112,8 @@ pub fn Ring.discard(edit self, length: Size) -> ignorable Size {
   claim same as Ring.plain_discard
   claim result == min(length, old @count)
   claim @contents() == (old self).contents()[result..]
+  claim never allocates
+  claim never frees
 
   dropped = min(length, @count)
 
