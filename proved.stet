@@ -12,6 +12,7 @@ pub fn make_calls(edit ring: Ring, calls: [Call]) -> Traffic {
 
   var accepted = List<u8>(), delivered = List<u8>()
   for call in calls {
+    // The law holds after each call, and not only after the last.
     invariant delivered + ring.contents() == (old ring).contents() + accepted
 
     match call {
