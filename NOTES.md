@@ -15,3 +15,4 @@
 ## Other rules
 - A ring that becomes empty keeps its read position, and doesn't go back to the start of its storage.
 - Bytes that were read or discarded aren't wiped. They stay in the storage, out of callers' reach, until a write replaces them.
+- If there isn't enough memory for the capacity, `Ring.new` stops the program, as any other allocation would.
