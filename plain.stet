@@ -1,12 +1,22 @@
-// The ring's calls as the specification defines them, moving one byte at a time. They're here to be
-// compared with the real ones, so they mustn't share any helper with those.
+// The ring as the specification defines it, which moves one byte at a time. It's here to be
+// compared with the real one, so it mustn't share any helper with that.
 //
-// The comparison leaves out any call on which one of these panics or never ends, so each claims
-// that there are none.
+// A comparison leaves out any call that panics or never ends, so each claims that there are none.
 
-part of ringbuf
+pub type PlainRing { storage: List<u8>, pub readonly read_position: Size, pub readonly count: Size }
+  where count <= storage.size and (read_position < storage.size or read_position == 0)
 
-fn Ring.plain_write(edit self, bytes: [u8]) -> Size {
+pub fn PlainRing.new(capacity: Size) -> PlainRing {
+  PlainRing { storage: List.filled(capacity, u8(0)), read_position: 0, count: 0 }
+}
+
+pub fn PlainRing.capacity(self) -> Size { @storage.size }
+
+pub spec fn PlainRing.contents(self) -> [u8] {
+  (@storage[@read_position..] + @storage[..@read_position])[..@count]
+}
+
+pub fn PlainRing.write(edit self, bytes: [u8]) -> Size {
   claim never panics
   claim terminates
 
@@ -21,7 +31,7 @@ fn Ring.plain_write(edit self, bytes: [u8]) -> Size {
   accepted
 }
 
-fn Ring.plain_read(edit self, edit out: [u8]) -> Size {
+pub fn PlainRing.read(edit self, edit out: [u8]) -> Size {
   claim never panics
   claim terminates
 
@@ -36,7 +46,7 @@ fn Ring.plain_read(edit self, edit out: [u8]) -> Size {
   moved
 }
 
-fn Ring.plain_peek(self, edit out: [u8]) -> Size {
+pub fn PlainRing.peek(self, edit out: [u8]) -> Size {
   claim never panics
   claim terminates
 
@@ -49,7 +59,7 @@ fn Ring.plain_peek(self, edit out: [u8]) -> Size {
   copied
 }
 
-fn Ring.plain_discard(edit self, length: Size) -> Size {
+pub fn PlainRing.discard(edit self, length: Size) -> Size {
   claim never panics
   claim terminates
 

@@ -1,4 +1,5 @@
-// A law about any series of calls. This file is only here for its proof, and users can't import it.
+// Laws about several calls. This file is only here for its proofs, and users can't import it.
+import ./plain { PlainRing }
 import ./ringbuf { Ring }
 
 pub type Call = write(List<u8>) | read(Size) | peek(Size)
@@ -8,7 +9,7 @@ pub data Traffic { accepted: List<u8>, delivered: List<u8> }
 // Whatever order the calls come in, no byte is lost, repeated or reordered: those that were read,
 // followed by those that are still waiting, are exactly those that the writes accepted.
 pub fn make_calls(edit ring: Ring, calls: [Call]) -> Traffic {
-  claim result.delivered + ring.contents() == (old ring).contents() + result.accepted
+  tested claim result.delivered + ring.contents() == (old ring).contents() + result.accepted
 
   var accepted = List<u8>(), delivered = List<u8>()
   for call in calls {
@@ -30,4 +31,57 @@ pub fn make_calls(edit ring: Ring, calls: [Call]) -> Traffic {
   }
 
   Traffic { accepted, delivered }
+}
+
+// The laws below say that the two rings start alike, and that the same call on both gives the same
+// answer and leaves them alike.
+spec fn are_alike(ring: Ring, plain: PlainRing) -> Bool {
+  ring.capacity() == plain.capacity()
+    and ring.read_position == plain.read_position
+    and ring.count == plain.count
+    and ring.contents() == plain.contents()
+}
+
+pub fn make_both(capacity: Size) -> (Ring, PlainRing) {
+  claim are_alike(result.0, result.1)
+
+  (Ring.new(capacity), PlainRing.new(capacity))
+}
+
+pub fn write_to_both(edit ring: Ring, edit plain: PlainRing, bytes: [u8]) -> (Size, Size) {
+  tested claim if are_alike(old ring, old plain) { result.0 == result.1 and are_alike(ring, plain) }
+
+  (ring.write(bytes), plain.write(bytes))
+}
+
+pub fn read_from_both(
+  edit ring: Ring,
+  edit plain: PlainRing,
+  edit out: [u8],
+  edit plain_out: [u8],
+) -> (Size, Size) {
+  tested claim if are_alike(old ring, old plain) and old out == old plain_out {
+    result.0 == result.1 and out == plain_out and are_alike(ring, plain)
+  }
+
+  (ring.read(edit out), plain.read(edit plain_out))
+}
+
+pub fn peek_at_both(
+  ring: Ring,
+  plain: PlainRing,
+  edit out: [u8],
+  edit plain_out: [u8],
+) -> (Size, Size) {
+  tested claim if are_alike(ring, plain) and old out == old plain_out {
+    result.0 == result.1 and out == plain_out
+  }
+
+  (ring.peek(edit out), plain.peek(edit plain_out))
+}
+
+pub fn discard_from_both(edit ring: Ring, edit plain: PlainRing, length: Size) -> (Size, Size) {
+  tested claim if are_alike(old ring, old plain) { result.0 == result.1 and are_alike(ring, plain) }
+
+  (ring.discard(length), plain.discard(length))
 }

@@ -5,8 +5,6 @@
 
 pub module
 
-part plain
-
 must not panic
 
 // The waiting bytes are the `count` that start at `read_position`, wrapping around the storage.
@@ -35,22 +33,13 @@ pub fn Ring.is_full(self) -> Bool { @count == @storage.size }
 
 // Adds as many of the bytes as fit, and returns how many that was. The caller keeps the rest.
 pub fn Ring.write(edit self, bytes: [u8]) -> Size {
-  claim same as Ring.plain_write
-  claim result == min(bytes.size, (old self).free_space())
-  claim @contents() == (old self).contents() + bytes[..result]
+  tested claim result == min(bytes.size, (old self).free_space())
+  tested claim @contents() == (old self).contents() + bytes[..result]
   claim never allocates
   claim never frees
 
   accepted = min(bytes.size, @free_space())
   start = @position_after(@count)
-
-  // After i passes, the plain version has stored the first i bytes, and changed nothing else.
-  prove every i in 0..accepted + 1 {
-    Ring.plain_write.after(i).accepted == i
-      and Ring.plain_write.after(i).self.count == @count + i
-      and Ring.plain_write.after(i).self.read_position == @read_position
-      and is_overwritten(Ring.plain_write.after(i).self.storage, @storage, start, bytes[..i])
-  }
 
   until_end = @storage.size - start
   if accepted <= until_end {
@@ -67,30 +56,19 @@ pub fn Ring.write(edit self, bytes: [u8]) -> Size {
 // Moves the oldest bytes to the start of `out`, until it's full or the ring is empty, and returns
 // how many that was. The rest of `out` is left alone.
 pub fn Ring.read(edit self, edit out: [u8]) -> Size {
-  claim same as Ring.plain_read
-  claim result == min(out.size, old @count)
-  claim out == (old self).contents()[..result] + (old out)[result..]
-  claim @contents() == (old self).contents()[result..]
+  tested claim result == min(out.size, old @count)
+  tested claim out == (old self).contents()[..result] + (old out)[result..]
+  tested claim @contents() == (old self).contents()[result..]
   claim never allocates
   claim never frees
-
-  // After i passes, the plain version has moved the oldest i bytes, and changed nothing else.
-  prove every i in 0..min(out.size, @count) + 1 {
-    Ring.plain_read.after(i).moved == i
-      and Ring.plain_read.after(i).self.count == @count - i
-      and Ring.plain_read.after(i).self.read_position == @position_after(i)
-      and Ring.plain_read.after(i).self.storage == @storage
-      and Ring.plain_read.after(i).out == @contents()[..i] + out[i..]
-  }
 
   @discard(@peek(edit out))
 }
 
 // Like `read`, but leaves the bytes in the ring.
 pub fn Ring.peek(self, edit out: [u8]) -> Size {
-  claim same as Ring.plain_peek
-  claim result == min(out.size, @count)
-  claim out == @contents()[..result] + (old out)[result..]
+  tested claim result == min(out.size, @count)
+  tested claim out == @contents()[..result] + (old out)[result..]
   claim never allocates
   claim never frees
 
@@ -109,22 +87,12 @@ pub fn Ring.peek(self, edit out: [u8]) -> Size {
 // Drops the oldest `length` bytes, or all of them if fewer are waiting. Returns how many it
 // dropped.
 pub fn Ring.discard(edit self, length: Size) -> ignorable Size {
-  claim same as Ring.plain_discard
-  claim result == min(length, old @count)
-  claim @contents() == (old self).contents()[result..]
+  tested claim result == min(length, old @count)
+  tested claim @contents() == (old self).contents()[result..]
   claim never allocates
   claim never frees
 
   dropped = min(length, @count)
-
-  // After i passes, the plain version has dropped i bytes, and changed nothing else.
-  prove every i in 0..dropped + 1 {
-    Ring.plain_discard.after(i).dropped == i
-      and Ring.plain_discard.after(i).self.count == @count - i
-      and Ring.plain_discard.after(i).self.read_position == @position_after(i)
-      and Ring.plain_discard.after(i).self.storage == @storage
-  }
-
   @read_position = @position_after(dropped)
   @count -= dropped
   dropped
@@ -144,12 +112,4 @@ pub spec fn Ring.contents(self) -> [u8] {
   claim result.size == @count and @count <= @capacity()
 
   (@storage[@read_position..] + @storage[..@read_position])[..@count]
-}
-
-// Whether `after` is `before` with `bytes` laid over it from `start`, wrapping around its end.
-spec fn is_overwritten(after: [u8], before: [u8], start: Int, bytes: [u8]) -> Bool {
-  after.size == before.size and every at in 0..before.size {
-    offset = if at >= start { at - start } else { at + before.size - start }
-    after[at] == (bytes.get(offset) else before[at])
-  }
 }

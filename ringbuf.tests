@@ -1,3 +1,7 @@
+import random
+import ./proved
+import ./plain { PlainRing }
+
 test "a new ring is empty" {
   ring = Ring.new(5)
   expect ring.capacity() == 5 and ring.count == 0 and ring.free_space() == 5
@@ -48,47 +52,81 @@ test "a ring with no capacity is both empty and full" {
   expect ring.peek(edit out) == 0 and ring.read(edit out) == 0 and ring.discard(1) == 0
 }
 
-// Every state of every ring of up to 6 bytes. No two bytes of a ring's storage are alike.
-fn small_rings() -> List<Ring> {
-  var rings = [Ring.new(0)].list()
-  for capacity in 1..=6 {
-    for read_position in 0..capacity {
+// A ring and a plain one. Each method makes the same call on both, and expects the same outcome.
+type Pair { ring: Ring, plain: PlainRing, rng: random.Rng }
+
+fn Pair.new(capacity: Size) -> Pair {
+  (ring, plain) = proved.make_both(capacity)
+  Pair { ring, plain, rng: random.new(capacity) }
+}
+
+fn Pair.at(capacity: Size, read_position: Size, count: Size) -> Pair {
+  var pair = Pair.new(capacity)
+  pair.write(read_position)
+  pair.discard(read_position)
+  pair.write(count)
+  pair
+}
+
+fn Pair.write(edit self, length: Size) {
+  bytes = @rng.bytes(length)
+  (accepted, expected) = proved.write_to_both(edit @ring, edit @plain, bytes)
+  expect accepted == expected
+  @expect_alike()
+}
+
+fn Pair.read(edit self, length: Size) {
+  var out = @rng.bytes(length), plain_out = copy out
+  (moved, expected) = proved.read_from_both(edit @ring, edit @plain, edit out, edit plain_out)
+  expect moved == expected and out == plain_out
+  @expect_alike()
+}
+
+fn Pair.peek(edit self, length: Size) {
+  var out = @rng.bytes(length), plain_out = copy out
+  (copied, expected) = proved.peek_at_both(@ring, @plain, edit out, edit plain_out)
+  expect copied == expected and out == plain_out
+}
+
+fn Pair.discard(edit self, length: Size) {
+  (dropped, expected) = proved.discard_from_both(edit @ring, edit @plain, length)
+  expect dropped == expected
+  @expect_alike()
+}
+
+fn Pair.expect_alike(edit self) {
+  expect @ring.read_position == @plain.read_position and @ring.count == @plain.count
+  @peek(@plain.count)
+}
+
+fn Pair.try_each_call(self, length: Size) {
+  var written = copy self, taken = copy self, discarded = copy self
+  written.write(length)
+  taken.peek(length)
+  taken.read(length)
+  discarded.discard(length)
+}
+
+test "in every state of a small ring, each call equals moving one byte at a time" {
+  for capacity in 0..=6 {
+    for read_position in 0..max(capacity, 1) {
       for count in 0..=capacity {
-        rings.push(Ring { storage: copy "abcdef".bytes[..capacity], read_position, count })
+        pair = Pair.at(capacity, read_position, count)
+        for length in 0..=7 { pair.try_each_call(length) }
       }
     }
   }
-
-  rings
 }
 
-test "every small write equals writing one byte at a time" {
-  for start in small_rings() {
-    for length in 0..=7 {
-      var ring = copy start, plain = copy start
-      bytes = "1234567".bytes[..length]
-      expect ring.write(bytes) == plain.plain_write(bytes)
-      expect ring == plain
-    }
-  }
-}
-
-test "every small peek, read and discard equals taking one byte at a time" {
-  for start in small_rings() {
-    for length in 0..=7 {
-      var out = List.filled(length, u8('.')), plain_out = List.filled(length, u8('.'))
-      expect start.peek(edit out) == start.plain_peek(edit plain_out)
-      expect out == plain_out
-
-      var ring = copy start, plain = copy start
-      out.fill('.')
-      plain_out.fill('.')
-      expect ring.read(edit out) == plain.plain_read(edit plain_out)
-      expect ring == plain and out == plain_out
-
-      (ring, plain) = (copy start, copy start)
-      expect ring.discard(length) == plain.plain_discard(length)
-      expect ring == plain
+test "random calls equal moving one byte at a time" (capacity: u16, longest: u16, seed: u32) {
+  var pair = Pair.new(capacity), rng = random.new(seed)
+  for _ in 0..40 {
+    length = rng.between(0, longest >> rng.below(12))
+    match rng.below(5) {
+      0 | 1 => pair.write(length)
+      2 => pair.read(length)
+      3 => pair.peek(length)
+      else => pair.discard(length)
     }
   }
 }
