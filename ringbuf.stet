@@ -15,16 +15,32 @@ must not panic
 
 const max_short_write = 64
 
-// The waiting bytes are the `count` that start at `read_position`, wrapping around the storage.
-pub type Ring { storage: List<u8>, pub readonly read_position: Size, pub readonly count: Size }
-  where count <= storage.size and (read_position < storage.size or read_position == 0)
+// A slide moves at most this many bytes, so that no write takes long for its size.
+const max_slide_size = 4096
+
+// A slide moves its bytes over this many times their own length, so slides add little copying.
+const min_slide_ratio = 16
+
+// The waiting bytes are the `count` at `start` in the storage, wrapping around its end.
+//
+// `read_position` is how many bytes have been read or discarded, modulo the capacity. It's the same
+// as `start` until a write slides the waiting bytes back to the front of the storage.
+pub type Ring {
+  storage: List<u8>,
+  start: Size,
+  pub readonly read_position: Size,
+  pub readonly count: Size,
+}
+  where count <= storage.size,
+    start < storage.size or start == 0,
+    read_position < storage.size or read_position == 0
   claim every pub method { @capacity() == (old self).capacity() }
 
 // Makes an empty ring. The capacity needn't be a power of two, and all of it can be used.
 pub fn Ring.new(capacity: Size) -> Ring {
   claim result.capacity() == capacity and result.contents().size == 0
 
-  Ring { storage: List.filled(capacity, u8(0)), read_position: 0, count: 0 }
+  Ring { storage: List.filled(capacity, u8(0)), start: 0, read_position: 0, count: 0 }
 }
 
 pub fn Ring.capacity(self) -> Size { @storage.size }
@@ -46,7 +62,7 @@ pub inline fn Ring.write(edit self, bytes: [u8]) -> Size {
   claim never allocates
   claim never frees
 
-  end = @read_position + @count
+  end = @start + @count
   if bytes.size <= max_short_write and end + bytes.size <= @storage.size {
     copy_short(edit @storage[end..end + bytes.size], bytes, max_short_write)
     @count += bytes.size
@@ -59,18 +75,34 @@ pub inline fn Ring.write(edit self, bytes: [u8]) -> Size {
 
 fn Ring.write_any(edit self, bytes: [u8]) -> Size {
   hint.no_inline()
+  if @should_slide() {
+    @storage.copy_items(@start, 0, @count)
+    @start = 0
+  }
+
   accepted = min(bytes.size, @free_space())
-  start = @position_after(@count)
-  until_end = @storage.size - start
-  if accepted <= until_end {
-    @storage[start..start + accepted].copy_from(bytes[..accepted])
+  end = @position_after(@start, @count)
+  until_wrap = @storage.size - end
+  if accepted <= until_wrap {
+    @storage[end..end + accepted].copy_from(bytes[..accepted])
   } else {
-    @storage[start..].copy_from(bytes[..until_end])
-    @storage[..accepted - until_end].copy_from(bytes[until_end..accepted])
+    @storage[end..].copy_from(bytes[..until_wrap])
+    @storage[..accepted - until_wrap].copy_from(bytes[until_wrap..accepted])
   }
 
   @count += accepted
   accepted
+}
+
+// Whether to move the waiting bytes to the front of the storage before a write. While the consumer
+// keeps up, that keeps a large ring within its first few pages, and so in the fastest cache.
+//
+// The write still copies at most two slices: these bytes don't wrap, and once they're at the front,
+// nor can the new ones.
+fn Ring.should_slide(self) -> Bool {
+  @count <= max_slide_size
+    and @count * min_slide_ratio < @start
+    and @start + @count <= @storage.size
 }
 
 // Moves the oldest bytes to the start of `out`, until it's full or the ring is empty, and returns
@@ -92,9 +124,9 @@ pub inline fn Ring.peek(self, edit out: [u8]) -> Size {
   claim never allocates
   claim never frees
 
-  end = @read_position + out.size
+  end = @start + out.size
   if out.size <= max_short_size and out.size <= @count and end <= @storage.size {
-    copy_short(edit out, @storage[@read_position..end])
+    copy_short(edit out, @storage[@start..end])
     return out.size
   }
 
@@ -105,12 +137,12 @@ pub inline fn Ring.peek(self, edit out: [u8]) -> Size {
 fn Ring.peek_any(self, edit out: [u8]) -> Size {
   hint.no_inline()
   copied = min(out.size, @count)
-  until_end = @storage.size - @read_position
-  if copied <= until_end {
-    out[..copied].copy_from(@storage[@read_position..@read_position + copied])
+  until_wrap = @storage.size - @start
+  if copied <= until_wrap {
+    out[..copied].copy_from(@storage[@start..@start + copied])
   } else {
-    out[..until_end].copy_from(@storage[@read_position..])
-    out[until_end..copied].copy_from(@storage[..copied - until_end])
+    out[..until_wrap].copy_from(@storage[@start..])
+    out[until_wrap..copied].copy_from(@storage[..copied - until_wrap])
   }
 
   copied
@@ -125,23 +157,24 @@ pub inline fn Ring.discard(edit self, length: Size) -> ignorable Size {
   claim never frees
 
   dropped = min(length, @count)
-  @read_position = @position_after(dropped)
+  @start = @position_after(@start, dropped)
+  @read_position = @position_after(@read_position, dropped)
   @count -= dropped
   dropped
 }
 
-// Returns the place in the storage that's `offset` bytes past the read position. That's less than
-// two laps from the start, so a subtraction does the work of a much slower division.
-fn Ring.position_after(self, offset: Size) -> Size {
-  require offset <= @storage.size
+// Returns the position that's `offset` bytes past `position`. That's less than two laps from the
+// front, so a subtraction does the work of a much slower division.
+fn Ring.position_after(self, position: Size, offset: Size) -> Size {
+  require position <= @storage.size, offset <= @storage.size
 
-  position = @read_position + offset
-  if position >= @storage.size { position - @storage.size } else { position }
+  sum = position + offset
+  if sum >= @storage.size { sum - @storage.size } else { sum }
 }
 
 // The waiting bytes, oldest first. Only claims can call this.
 pub spec fn Ring.contents(self) -> [u8] {
   claim result.size == @count and @count <= @capacity()
 
-  (@storage[@read_position..] + @storage[..@read_position])[..@count]
+  (@storage[@start..] + @storage[..@start])[..@count]
 }

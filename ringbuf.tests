@@ -17,7 +17,7 @@ test "a write accepts only what fits" {
 }
 
 test "a write carries on at the start of the storage" {
-  var ring = Ring { storage: copy "...a.".bytes, read_position: 3, count: 1 }
+  var ring = Ring { storage: copy "...a.".bytes, start: 3, read_position: 3, count: 1 }
   expect ring.write("bcd") == 3
   expect ring.storage == "cd.ab".bytes and ring.read_position == 3 and ring.count == 4
 }
@@ -31,7 +31,8 @@ test "a read returns only what's waiting, and leaves the rest of the buffer alon
 }
 
 test "a read carries on at the start of the storage" {
-  var ring = Ring { storage: copy "cd.ab".bytes, read_position: 3, count: 4 }, out = [u8(0); 3]
+  var ring = Ring { storage: copy "cd.ab".bytes, start: 3, read_position: 3, count: 4 }
+  var out = [u8(0); 3]
   expect ring.read(edit out) == 3 and out[..] == "abc".bytes
   expect ring.read_position == 1 and ring.count == 1
 }
@@ -60,11 +61,16 @@ fn Pair.new(capacity: Size) -> Pair {
   Pair { ring, plain, rng: random.new(capacity) }
 }
 
-fn Pair.at(capacity: Size, read_position: Size, count: Size) -> Pair {
+// Returns rings that hold `count` bytes, which the real one has at `start` in its storage.
+fn Pair.at(capacity: Size, read_position: Size, start: Size, count: Size) -> Pair {
   var pair = Pair.new(capacity)
   pair.write(read_position)
   pair.discard(read_position)
   pair.write(count)
+
+  pair.ring.storage.rotate_left(pair.ring.start)
+  pair.ring.storage.rotate_right(start)
+  pair.ring.start = start
   pair
 }
 
@@ -110,11 +116,43 @@ fn Pair.try_each_call(self, length: Size) {
 test "in every state of a small ring, each call equals moving one byte at a time" {
   for capacity in 0..=6 {
     for read_position in 0..max(capacity, 1) {
-      for count in 0..=capacity {
-        pair = Pair.at(capacity, read_position, count)
-        for length in 0..=7 { pair.try_each_call(length) }
+      for start in 0..max(capacity, 1) {
+        for count in 0..=capacity {
+          pair = Pair.at(capacity, read_position, start, count)
+          for length in 0..=7 { pair.try_each_call(length) }
+        }
       }
     }
+  }
+}
+
+test "a consumer that keeps up keeps a large ring within its first pages" {
+  var ring = Ring.new(100_000), out = [u8(0); 700], sent = 0
+  while sent < 3 * ring.capacity() {
+    sent += ring.write([u8(1); 300])
+    if ring.count >= out.size { expect ring.read(edit out) == out.size }
+    expect ring.read_position == (sent - ring.count) % ring.capacity()
+  }
+
+  expect ring.storage[8192..].all(byte => byte == 0)
+}
+
+test "a write slides only a few bytes that don't wrap, and a caller can't tell" {
+  capacity = 100_000
+  for (start, count, slides) in [
+    (1, 0, true),
+    (1601, 100, true),
+    (1600, 100, false),
+    (90_000, max_slide_size, true),
+    (90_000, max_slide_size + 1, false),
+    (capacity - 100, 100, true),
+    (capacity - 100, 101, false),
+  ] {
+    var pair = Pair.at(capacity, start, start, count)
+    pair.write(200)
+    expect pair.ring.start == if slides { 0 } else { start }
+    pair.write(capacity)
+    pair.read(capacity)
   }
 }
 
