@@ -1,8 +1,17 @@
 // Ways to copy one slice that are faster than `copy_from` for some sizes.
+//
+// A row is 64 bytes, which is one AVX-512 vector. AVX-512 can load or store just the start of a row
+// without a branch, and that's what a `copy_from` between a row and a slice becomes.
+//
+// The functions that use rows fall back on other code if the processor is known to lack AVX-512.
+// They don't just ask `has_avx512()`, because in a caller's plain `stet build` that's always false.
+
+import cpu/simd512
 
 must not panic
 
-pub const max_short_size = 128
+pub const row_size = 64
+pub const max_short_size = 2 * row_size
 
 // Copies up to `max_size` bytes, which should be a constant.
 //
@@ -38,4 +47,46 @@ inline fn copy_overlapping(edit to: [u8], from: [u8], width: Size, max_size: Siz
   }
 
   to[last..last + width].copy_from(from[last..last + width])
+}
+
+// Copies the bytes to the start of a row, and fills the rest with zeros. A load can take its bytes
+// straight from a store of a whole row, while after a partial one it has to wait for the cache.
+pub simd fn fill_row(edit to: [u8], from: [u8]) {
+  require to.size == row_size, from.size <= row_size
+  tested claim to == from + [u8(0); row_size][from.size..]
+  claim never panics
+  claim terminates
+
+  simd512.enable()
+  if has_vectors() and not has_avx512() {
+    to.fill(0)
+    copy_short(edit to[..from.size], from, row_size)
+    return
+  }
+
+  var row = [u8(0); row_size]
+  row[..from.size].copy_from(from)
+  for k in 0..row_size { to[k] = row[k] }
+}
+
+// Fills `to` from the start of two rows.
+pub simd fn copy_from_rows(edit to: [u8], rows: [u8]) {
+  require rows.size == max_short_size, to.size <= max_short_size
+  tested claim to == rows[..to.size]
+  claim never panics
+  claim terminates
+
+  simd512.enable()
+  if has_vectors() and not has_avx512() {
+    copy_short(edit to, rows[..to.size])
+    return
+  }
+
+  var first = [u8(0); row_size], second = [u8(0); row_size]
+  for k in 0..row_size { first[k] = rows[k] }
+  for k in 0..row_size { second[k] = rows[row_size + k] }
+
+  middle = min(to.size, row_size)
+  to[..middle].copy_from(first[..middle])
+  to[middle..].copy_from(second[..to.size - middle])
 }

@@ -10,3 +10,19 @@ test "a short copy of any size copies every byte" {
     }
   }
 }
+
+test "a row is filled with the bytes, and then with zeros" {
+  for size in 0..=row_size {
+    var row = [u8(255); row_size]
+    fill_row(edit row, numbered(size))
+    expect row[..size] == numbered(size) and row[size..].all(byte => byte == 0)
+  }
+}
+
+test "any number of bytes can be taken from two rows" {
+  for size in 0..=max_short_size {
+    var to = List.filled(size, u8(0))
+    copy_from_rows(edit to, numbered(max_short_size))
+    expect to == numbered(size)
+  }
+}

@@ -9,11 +9,9 @@
 pub module
 
 import hint
-import ./copying { copy_short, max_short_size }
+import ./copying { copy_from_rows, copy_short, fill_row, max_short_size, row_size }
 
 must not panic
-
-const max_short_write = 64
 
 // A slide moves at most this many bytes, so that no write takes long for its size.
 const max_slide_size = 4096
@@ -62,9 +60,10 @@ pub inline fn Ring.write(edit self, bytes: [u8]) -> Size {
   claim never allocates
   claim never frees
 
+  // If the waiting bytes don't wrap, all that follows them is free, so it can take a whole row.
   end = @start + @count
-  if bytes.size <= max_short_write and end + bytes.size <= @storage.size {
-    copy_short(edit @storage[end..end + bytes.size], bytes, max_short_write)
+  if bytes.size <= row_size and end + row_size <= @storage.size {
+    fill_row(edit @storage[end..end + row_size], bytes)
     @count += bytes.size
     return bytes.size
   }
@@ -114,7 +113,17 @@ pub inline fn Ring.read(edit self, edit out: [u8]) -> Size {
   claim never allocates
   claim never frees
 
-  @discard(@peek(edit out))
+  rows_end = @start + max_short_size
+  if out.size <= max_short_size and out.size <= @count and rows_end < @storage.size {
+    copy_from_rows(edit out, @storage[@start..rows_end])
+    @start += out.size
+    @read_position = @position_after(@read_position, out.size)
+    @count -= out.size
+    return out.size
+  }
+
+  hint.cold_path()
+  @discard(@peek_any(edit out))
 }
 
 // Like `read`, but leaves the bytes in the ring.
@@ -124,6 +133,7 @@ pub inline fn Ring.peek(self, edit out: [u8]) -> Size {
   claim never allocates
   claim never frees
 
+  // This doesn't use rows, since the caller is about to load these bytes (see `fill_row`).
   end = @start + out.size
   if out.size <= max_short_size and out.size <= @count and end <= @storage.size {
     copy_short(edit out, @storage[@start..end])

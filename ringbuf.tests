@@ -126,6 +126,18 @@ test "in every state of a small ring, each call equals moving one byte at a time
   }
 }
 
+test "at the limits of a short request, each call equals moving one byte at a time" {
+  capacity = 200
+  for start in [0, 71, 72, 73, 135, 136, 137, 198, 199] {
+    for count in [0, 1, 63, 64, 65, 127, 128, 129, 135, 136, 137, 199, 200] {
+      pair = Pair.at(capacity, 150, start, count)
+      for length in [0, 1, 2, 3, 4, 15, 16, 63, 64, 65, 127, 128, 129] {
+        pair.try_each_call(length)
+      }
+    }
+  }
+}
+
 test "a consumer that keeps up keeps a large ring within its first pages" {
   var ring = Ring.new(100_000), out = [u8(0); 700], sent = 0
   while sent < 3 * ring.capacity() {
