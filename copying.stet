@@ -90,3 +90,44 @@ pub simd fn copy_from_rows(edit to: [u8], rows: [u8]) {
   to[..middle].copy_from(first[..middle])
   to[middle..].copy_from(second[..to.size - middle])
 }
+
+// Whether `copy_long` is the fastest way to copy `size` bytes at `position` in a ring's storage.
+//
+// The allocator starts a large block at a multiple of 64, so a position that's one too is at the
+// start of a cache line. Elsewhere each row would straddle two lines, and `copy_from` is faster.
+pub inline fn is_long_and_aligned(position: Size, size: Size) -> Bool {
+  size > max_short_size and position % row_size == 0
+}
+
+// Copies two rows at a time. With AVX-512, that takes half as many moves as `copy_from` does.
+pub simd fn copy_long(edit to: [u8], from: [u8]) {
+  require to.size == from.size, from.size > max_short_size
+  tested claim to == from
+  claim never panics
+  claim terminates
+
+  simd512.enable()
+  if has_vectors() and not has_avx512() {
+    to.copy_from(from)
+    return
+  }
+
+  step = 2 * row_size
+  last = from.size - step
+  for at in 0..last by step { to[at..at + step].copy_from(from[at..at + step]) }
+  to[last..last + step].copy_from(from[last..last + step])
+}
+
+// Copies any number of bytes, to or from `position` in a ring's storage.
+pub inline fn copy_slice(edit to: [u8], from: [u8], position: Size) {
+  require to.size == from.size
+  tested claim to == from
+
+  if from.size <= max_short_size {
+    copy_short(edit to, from)
+  } else if is_long_and_aligned(position, from.size) {
+    copy_long(edit to, from)
+  } else {
+    to.copy_from(from)
+  }
+}

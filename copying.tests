@@ -26,3 +26,13 @@ test "any number of bytes can be taken from two rows" {
     expect to == numbered(size)
   }
 }
+
+test "a slice of any size is copied, whether or not it's aligned" {
+  for position in [0, 1, row_size] {
+    for size in 0..=1200 {
+      var to = List.filled(size, u8(0))
+      copy_slice(edit to, numbered(size), position)
+      expect to == numbered(size)
+    }
+  }
+}

@@ -3,13 +3,14 @@
 // The storage wraps around, so a request may fall partly at its end and partly at its start. Each
 // call copies at most those two slices, and only `Ring.new` allocates.
 //
-// Each public call is inlined, and handles a short request that doesn't wrap by itself. It leaves
-// the rest to a function that isn't inlined, so that the caller's loop stays small.
+// Each public call is inlined, and handles the usual requests itself: those that can be met in full
+// from one slice, and are either short or aligned. It leaves the rest to a function that isn't
+// inlined, so that the caller's loop stays small.
 
 pub module
 
 import hint
-import ./copying { copy_from_rows, copy_short, fill_row, max_short_size, row_size }
+import ./copying { max_short_size, row_size }
 
 must not panic
 
@@ -63,7 +64,14 @@ pub inline fn Ring.write(edit self, bytes: [u8]) -> Size {
   // If the waiting bytes don't wrap, all that follows them is free, so it can take a whole row.
   end = @start + @count
   if bytes.size <= row_size and end + row_size <= @storage.size {
-    fill_row(edit @storage[end..end + row_size], bytes)
+    copying.fill_row(edit @storage[end..end + row_size], bytes)
+    @count += bytes.size
+    return bytes.size
+  }
+
+  fits = end + bytes.size <= @storage.size
+  if copying.is_long_and_aligned(end, bytes.size) and fits and not @should_slide() {
+    copying.copy_long(edit @storage[end..end + bytes.size], bytes)
     @count += bytes.size
     return bytes.size
   }
@@ -83,7 +91,7 @@ fn Ring.write_any(edit self, bytes: [u8]) -> Size {
   end = @position_after(@start, @count)
   until_wrap = @storage.size - end
   if accepted <= until_wrap {
-    @storage[end..end + accepted].copy_from(bytes[..accepted])
+    copying.copy_slice(edit @storage[end..end + accepted], bytes[..accepted], end)
   } else {
     @storage[end..].copy_from(bytes[..until_wrap])
     @storage[..accepted - until_wrap].copy_from(bytes[until_wrap..accepted])
@@ -115,11 +123,17 @@ pub inline fn Ring.read(edit self, edit out: [u8]) -> Size {
 
   rows_end = @start + max_short_size
   if out.size <= max_short_size and out.size <= @count and rows_end < @storage.size {
-    copy_from_rows(edit out, @storage[@start..rows_end])
+    copying.copy_from_rows(edit out, @storage[@start..rows_end])
     @start += out.size
     @read_position = @position_after(@read_position, out.size)
     @count -= out.size
     return out.size
+  }
+
+  end = @start + out.size
+  if copying.is_long_and_aligned(@start, out.size) and out.size <= @count and end <= @storage.size {
+    copying.copy_long(edit out, @storage[@start..end])
+    return @discard(out.size)
   }
 
   hint.cold_path()
@@ -136,7 +150,7 @@ pub inline fn Ring.peek(self, edit out: [u8]) -> Size {
   // This doesn't use rows, since the caller is about to load these bytes (see `fill_row`).
   end = @start + out.size
   if out.size <= max_short_size and out.size <= @count and end <= @storage.size {
-    copy_short(edit out, @storage[@start..end])
+    copying.copy_short(edit out, @storage[@start..end])
     return out.size
   }
 
@@ -149,7 +163,7 @@ fn Ring.peek_any(self, edit out: [u8]) -> Size {
   copied = min(out.size, @count)
   until_wrap = @storage.size - @start
   if copied <= until_wrap {
-    out[..copied].copy_from(@storage[@start..@start + copied])
+    copying.copy_slice(edit out[..copied], @storage[@start..@start + copied], @start)
   } else {
     out[..until_wrap].copy_from(@storage[@start..])
     out[until_wrap..copied].copy_from(@storage[..copied - until_wrap])

@@ -138,6 +138,16 @@ test "at the limits of a short request, each call equals moving one byte at a ti
   }
 }
 
+test "each long call equals moving one byte at a time, whether or not it's aligned" {
+  capacity = 1024
+  for start in [0, 1, 64, 767, 768, 960] {
+    for count in [0, 1, 64, 255, 256, 257, 768, 1024] {
+      pair = Pair.at(capacity, 900, start, count)
+      for length in [129, 255, 256, 257, 1024, 1025] { pair.try_each_call(length) }
+    }
+  }
+}
+
 test "a consumer that keeps up keeps a large ring within its first pages" {
   var ring = Ring.new(100_000), out = [u8(0); 700], sent = 0
   while sent < 3 * ring.capacity() {

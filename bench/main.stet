@@ -3,7 +3,6 @@
 import ringbuf { Ring }
 import extra/timing
 
-// No request size divides this, so requests keep crossing the wrap point at different places.
 const capacity = 100_003
 
 const stream_size = 1 << 16
