@@ -19,7 +19,7 @@ pub const max_short_size = 2 * row_size
 // of them, and makes the same moves for a wide range of sizes, by letting the moves overlap.
 pub inline fn copy_short(edit to: [u8], from: [u8], max_size: Size = max_short_size) {
   require to.size == from.size, from.size <= max_size, max_size <= max_short_size
-  tested claim to == from
+  claim to == from
 
   if from.size >= 16 {
     copy_overlapping(edit to, from, 16, max_size)
@@ -53,7 +53,7 @@ inline fn copy_overlapping(edit to: [u8], from: [u8], width: Size, max_size: Siz
 // straight from a store of a whole row, while after a partial one it has to wait for the cache.
 pub simd fn fill_row(edit to: [u8], from: [u8]) {
   require to.size == row_size, from.size <= row_size
-  tested claim to == from + [u8(0); row_size][from.size..]
+  claim to == from + [u8(0); row_size][from.size..]
   claim never panics
   claim terminates
 
@@ -72,7 +72,7 @@ pub simd fn fill_row(edit to: [u8], from: [u8]) {
 // Fills `to` from the start of two rows.
 pub simd fn copy_from_rows(edit to: [u8], rows: [u8]) {
   require rows.size == max_short_size, to.size <= max_short_size
-  tested claim to == rows[..to.size]
+  claim to == rows[..old to.size]
   claim never panics
   claim terminates
 
@@ -102,7 +102,7 @@ pub inline fn is_long_and_aligned(position: Size, size: Size) -> Bool {
 // Copies two rows at a time. With AVX-512, that takes half as many moves as `copy_from` does.
 pub simd fn copy_long(edit to: [u8], from: [u8]) {
   require to.size == from.size, from.size > max_short_size
-  tested claim to == from
+  claim to == from
   claim never panics
   claim terminates
 
@@ -121,7 +121,7 @@ pub simd fn copy_long(edit to: [u8], from: [u8]) {
 // Copies any number of bytes, to or from `position` in a ring's storage.
 pub inline fn copy_slice(edit to: [u8], from: [u8], position: Size) {
   require to.size == from.size
-  tested claim to == from
+  claim to == from
 
   if from.size <= max_short_size {
     copy_short(edit to, from)

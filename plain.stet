@@ -5,6 +5,7 @@
 
 pub type PlainRing { storage: List<u8>, pub readonly read_position: Size, pub readonly count: Size }
   where count <= storage.size and (read_position < storage.size or read_position == 0)
+  claim every pub method { @capacity() == (old self).capacity() }
 
 pub fn PlainRing.new(capacity: Size) -> PlainRing {
   PlainRing { storage: List.filled(capacity, u8(0)), read_position: 0, count: 0 }
@@ -17,11 +18,16 @@ pub spec fn PlainRing.contents(self) -> [u8] {
 }
 
 pub fn PlainRing.write(edit self, bytes: [u8]) -> Size {
+  claim result == min(bytes.size, @capacity() - old @count)
+  claim @contents() == (old self).contents() + bytes[..result]
+  claim @read_position == old @read_position
   claim never panics
   claim terminates
 
   var accepted: Size = 0
   for byte in bytes {
+    invariant @contents() == (old self).contents() + bytes[..accepted]
+
     if @count == @storage.size { break }
     @storage[(@read_position + @count) % @storage.size] = byte
     @count += 1
@@ -32,11 +38,18 @@ pub fn PlainRing.write(edit self, bytes: [u8]) -> Size {
 }
 
 pub fn PlainRing.read(edit self, edit out: [u8]) -> Size {
+  claim result == min(out.size, old @count)
+  claim out == (old self).contents()[..result] + (old out)[result..]
+  claim @contents() == (old self).contents()[result..]
+  claim @read_position == (old @read_position + result) % max(@capacity(), 1)
   claim never panics
   claim terminates
 
   var moved: Size = 0
   while moved < out.size and @count > 0 {
+    invariant out == (old self).contents()[..moved] + (old out)[moved..]
+    invariant @read_position == (old @read_position + moved) % max(@capacity(), 1)
+
     out[moved] = @storage[@read_position]
     @read_position = (@read_position + 1) % @storage.size
     @count -= 1
@@ -47,11 +60,15 @@ pub fn PlainRing.read(edit self, edit out: [u8]) -> Size {
 }
 
 pub fn PlainRing.peek(self, edit out: [u8]) -> Size {
+  claim result == min(out.size, @count)
+  claim out == @contents()[..result] + (old out)[result..]
   claim never panics
   claim terminates
 
   var copied: Size = 0
   while copied < out.size and copied < @count {
+    invariant out == @contents()[..copied] + (old out)[copied..]
+
     out[copied] = @storage[(@read_position + copied) % @storage.size]
     copied += 1
   }
@@ -60,11 +77,16 @@ pub fn PlainRing.peek(self, edit out: [u8]) -> Size {
 }
 
 pub fn PlainRing.discard(edit self, length: Size) -> Size {
+  claim result == min(length, old @count)
+  claim @contents() == (old self).contents()[result..]
+  claim @read_position == (old @read_position + result) % max(@capacity(), 1)
   claim never panics
   claim terminates
 
   var dropped: Size = 0
   while dropped < length and @count > 0 {
+    invariant @read_position == (old @read_position + dropped) % max(@capacity(), 1)
+
     @read_position = (@read_position + 1) % @storage.size
     @count -= 1
     dropped += 1

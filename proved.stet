@@ -9,7 +9,7 @@ pub data Traffic { accepted: List<u8>, delivered: List<u8> }
 // Whatever order the calls come in, no byte is lost, repeated or reordered: those that were read,
 // followed by those that are still waiting, are exactly those that the writes accepted.
 pub fn make_calls(edit ring: Ring, calls: [Call]) -> Traffic {
-  tested claim result.delivered + ring.contents() == (old ring).contents() + result.accepted
+  claim result.delivered + ring.contents() == (old ring).contents() + result.accepted
 
   var accepted = List<u8>(), delivered = List<u8>()
   for call in calls {
@@ -49,7 +49,7 @@ pub fn make_both(capacity: Size) -> (Ring, PlainRing) {
 }
 
 pub fn write_to_both(edit ring: Ring, edit plain: PlainRing, bytes: [u8]) -> (Size, Size) {
-  tested claim if are_alike(old ring, old plain) { result.0 == result.1 and are_alike(ring, plain) }
+  claim if are_alike(old ring, old plain) { result.0 == result.1 and are_alike(ring, plain) }
 
   (ring.write(bytes), plain.write(bytes))
 }
@@ -60,7 +60,7 @@ pub fn read_from_both(
   edit out: [u8],
   edit plain_out: [u8],
 ) -> (Size, Size) {
-  tested claim if are_alike(old ring, old plain) and old out == old plain_out {
+  claim if are_alike(old ring, old plain) and old out == old plain_out {
     result.0 == result.1 and out == plain_out and are_alike(ring, plain)
   }
 
@@ -73,7 +73,7 @@ pub fn peek_at_both(
   edit out: [u8],
   edit plain_out: [u8],
 ) -> (Size, Size) {
-  tested claim if are_alike(ring, plain) and old out == old plain_out {
+  claim if are_alike(ring, plain) and old out == old plain_out {
     result.0 == result.1 and out == plain_out
   }
 
@@ -81,7 +81,7 @@ pub fn peek_at_both(
 }
 
 pub fn discard_from_both(edit ring: Ring, edit plain: PlainRing, length: Size) -> (Size, Size) {
-  tested claim if are_alike(old ring, old plain) { result.0 == result.1 and are_alike(ring, plain) }
+  claim if are_alike(old ring, old plain) { result.0 == result.1 and are_alike(ring, plain) }
 
   (ring.discard(length), plain.discard(length))
 }

@@ -38,6 +38,7 @@ pub type Ring {
 // Makes an empty ring. The capacity needn't be a power of two, and all of it can be used.
 pub fn Ring.new(capacity: Size) -> Ring {
   claim result.capacity() == capacity and result.contents().size == 0
+  claim result.read_position == 0
 
   Ring { storage: List.filled(capacity, u8(0)), start: 0, read_position: 0, count: 0 }
 }
@@ -56,8 +57,9 @@ pub fn Ring.is_full(self) -> Bool { @count == @storage.size }
 
 // Adds as many of the bytes as fit, and returns how many that was. The caller keeps the rest.
 pub inline fn Ring.write(edit self, bytes: [u8]) -> Size {
-  tested claim result == min(bytes.size, (old self).free_space())
-  tested claim @contents() == (old self).contents() + bytes[..result]
+  claim result == min(bytes.size, (old self).free_space())
+  claim @contents() == (old self).contents() + bytes[..result]
+  claim @read_position == old @read_position
   claim never allocates
   claim never frees
 
@@ -115,9 +117,10 @@ fn Ring.should_slide(self) -> Bool {
 // Moves the oldest bytes to the start of `out`, until it's full or the ring is empty, and returns
 // how many that was. The rest of `out` is left alone.
 pub inline fn Ring.read(edit self, edit out: [u8]) -> Size {
-  tested claim result == min(out.size, old @count)
-  tested claim out == (old self).contents()[..result] + (old out)[result..]
-  tested claim @contents() == (old self).contents()[result..]
+  claim result == min(out.size, old @count)
+  claim out == (old self).contents()[..result] + (old out)[result..]
+  claim @contents() == (old self).contents()[result..]
+  claim @read_position == (old @read_position + result) % max(@capacity(), 1)
   claim never allocates
   claim never frees
 
@@ -142,8 +145,8 @@ pub inline fn Ring.read(edit self, edit out: [u8]) -> Size {
 
 // Like `read`, but leaves the bytes in the ring.
 pub inline fn Ring.peek(self, edit out: [u8]) -> Size {
-  tested claim result == min(out.size, @count)
-  tested claim out == @contents()[..result] + (old out)[result..]
+  claim result == min(out.size, @count)
+  claim out == @contents()[..result] + (old out)[result..]
   claim never allocates
   claim never frees
 
@@ -175,8 +178,9 @@ fn Ring.peek_any(self, edit out: [u8]) -> Size {
 // Drops the oldest `length` bytes, or all of them if fewer are waiting. Returns how many it
 // dropped.
 pub inline fn Ring.discard(edit self, length: Size) -> ignorable Size {
-  tested claim result == min(length, old @count)
-  tested claim @contents() == (old self).contents()[result..]
+  claim result == min(length, old @count)
+  claim @contents() == (old self).contents()[result..]
+  claim @read_position == (old @read_position + result) % max(@capacity(), 1)
   claim never allocates
   claim never frees
 

@@ -12,6 +12,8 @@ const block_size = 4096
 data Tally { blocks: Int = 0, checksum: Int = 0 }
 
 fn Tally.add(edit self, block: [u8]) {
+  require block.size == block_size
+
   @checksum += block[@blocks % block_size]
   @blocks += 1
 }
