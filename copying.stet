@@ -5,8 +5,8 @@
 //
 // The functions that use rows fall back on other code if the processor is known to lack AVX-512.
 // They don't just ask `has_avx512()`, because in a caller's plain `stet build` that's always false.
-
-import cpu/simd512
+// There, a function only gets a version for AVX-512 if it has a loop that fills a local row, so
+// each has one, even where a `copy_from` or nothing would give the same answer.
 
 must not panic
 
@@ -57,7 +57,6 @@ pub simd fn fill_row(edit to: [u8], from: [u8]) {
   claim never panics
   claim terminates
 
-  simd512.enable()
   if has_vectors() and not has_avx512() {
     to.fill(0)
     copy_short(edit to[..from.size], from, row_size)
@@ -65,6 +64,7 @@ pub simd fn fill_row(edit to: [u8], from: [u8]) {
   }
 
   var row = [u8(0); row_size]
+  for k in 0..row_size { row[k] = 0 }
   row[..from.size].copy_from(from)
   for k in 0..row_size { to[k] = row[k] }
 }
@@ -76,7 +76,6 @@ pub simd fn copy_from_rows(edit to: [u8], rows: [u8]) {
   claim never panics
   claim terminates
 
-  simd512.enable()
   if has_vectors() and not has_avx512() {
     copy_short(edit to, rows[..to.size])
     return
@@ -106,7 +105,6 @@ pub simd fn copy_long(edit to: [u8], from: [u8]) {
   claim never panics
   claim terminates
 
-  simd512.enable()
   if has_vectors() and not has_avx512() {
     to.copy_from(from)
     return
@@ -115,7 +113,13 @@ pub simd fn copy_long(edit to: [u8], from: [u8]) {
   step = 2 * row_size
   last = from.size - step
   for at in 0..last by step { to[at..at + step].copy_from(from[at..at + step]) }
-  to[last..last + step].copy_from(from[last..last + step])
+
+  // The last two rows may overlap the ones before.
+  var first = [u8(0); row_size], second = [u8(0); row_size]
+  for k in 0..row_size { first[k] = from[last + k] }
+  for k in 0..row_size { second[k] = from[last + row_size + k] }
+  for k in 0..row_size { to[last + k] = first[k] }
+  for k in 0..row_size { to[last + row_size + k] = second[k] }
 }
 
 // Copies any number of bytes, to or from `position` in a ring's storage.

@@ -4,12 +4,10 @@
 // call copies at most those two slices, and only `Ring.new` allocates.
 //
 // Each public call is inlined, and handles the usual requests itself: those that can be met in full
-// from one slice, and are either short or aligned. It leaves the rest to a function that isn't
-// inlined, so that the caller's loop stays small.
+// from one slice, and are either short or aligned. It leaves the rest to `write_any` or `peek_any`.
 
 pub module
 
-import hint
 import ./copying { max_short_size, row_size }
 
 must not panic
@@ -78,12 +76,10 @@ pub inline fn Ring.write(edit self, bytes: [u8]) -> Size {
     return bytes.size
   }
 
-  hint.cold_path()
   @write_any(bytes)
 }
 
 fn Ring.write_any(edit self, bytes: [u8]) -> Size {
-  hint.no_inline()
   if @should_slide() {
     @storage.copy_items(@start, 0, @count)
     @start = 0
@@ -139,7 +135,6 @@ pub inline fn Ring.read(edit self, edit out: [u8]) -> Size {
     return @discard(out.size)
   }
 
-  hint.cold_path()
   @discard(@peek_any(edit out))
 }
 
@@ -157,12 +152,10 @@ pub inline fn Ring.peek(self, edit out: [u8]) -> Size {
     return out.size
   }
 
-  hint.cold_path()
   @peek_any(edit out)
 }
 
 fn Ring.peek_any(self, edit out: [u8]) -> Size {
-  hint.no_inline()
   copied = min(out.size, @count)
   until_wrap = @storage.size - @start
   if copied <= until_wrap {
