@@ -26,7 +26,7 @@ fn main() {
 | `read(edit out)` | Moves the oldest bytes to the start of `out`, until it's full or the ring is empty. |
 | `peek(edit out)` | Like `read`, but leaves the bytes in the ring. |
 | `discard(length)` | Drops the oldest `length` bytes, or all of them if fewer are waiting. |
-| `count`, `read_position` | How many bytes are waiting, and where in the storage the oldest is. |
+| `count`, `read_position` | How many bytes are waiting, and how many have been read or discarded, modulo the capacity. |
 | `capacity()`, `free_space()`, `is_empty()`, `is_full()` | Say how much room there is. |
 | `contents()` | The waiting bytes, oldest first, for use in your own claims only. |
 
@@ -36,22 +36,39 @@ demo/main.stet parses messages that arrive in pieces. Run it with `stet run demo
 
 ## What's proved
 For a ring of any capacity, in any state:
-- A write, read, peek or discard gives the same result, contents, read position and count as moving the bytes one at a time (plain.stet).
+- A write, read, peek or discard gives the same result, contents, read position and count as it does on a plain ring that moves one byte at a time (plain.stet, compared in proved.stet).
 - A write accepts exactly the smaller of the request and the free space, and puts those bytes behind the ones that are waiting.
 - A read, peek or discard handles exactly the smaller of the request and the count, oldest bytes first. A read or a peek leaves the rest of `out` alone.
 - Over any series of writes, reads and peeks, no byte is lost, repeated or reordered (proved.stet).
+- A read or a discard advances the read position by the bytes that it handled, modulo the capacity, and a write leaves it alone.
 - The count never exceeds the capacity, and no call changes the capacity.
 - Those four calls never panic, allocate or free. The last two are checked for this package's native code, and not for a JavaScript build.
 
-`is_empty` and `is_full` are only tested. That a call copies at most two slices has no claim: `write` and `peek` have no loop, and `read` is a peek and a discard. The tests also compare the ring with a plain list, try every state of rings of up to 6 bytes, and stream over 100 MB through a ring of 16 MB.
+That holds with and without AVX-512. `is_empty` and `is_full` are only tested. That a call copies at most two slices has no claim, and nor has anything under Speed. The tests also compare the ring with a plain list, try every state of rings of up to 6 bytes, make a million random calls in a built program, and stream over 100 MB through a ring of 16 MB.
 
 ## Speed
-`stet build bench/main.stet -o tmp/bench && tmp/bench` writes a stream and reads it back, beside a `Deque<u8>` that moves one byte at a time. On one noisy x86-64 machine, with all the data in cache:
+Two things make it fast:
+- A short request is copied with few or no branches on its size, and a long one by whole cache lines (copying.stet).
+- While the consumer keeps up, a write that's long or near the end of the storage slides the few waiting bytes back to the front. So a large ring that takes long writes only touches its first few pages.
+
+These times are from one noisy x86-64 machine. To repeat one, run `stet build bench/serial/main.stet -o tmp/bench && tmp/bench`.
+
+| Benchmark | Load | With AVX-512 | Built with `--no-avx512` |
+|-|-|-:|-:|
+| bench/serial | 4 GB of short messages, written to a ring of 4,096 bytes in bursts of 1 to 64 | 2.2 to 2.6 s | 3.1 to 3.5 s |
+| bench/audio | 100 GB, written to a ring of 192,000 bytes by 1,920 and read by 4,096 | 1.6 to 2.1 s | 2.2 to 2.5 s |
+
+The audio program's peak memory is 136 KB, which is less than its ring's capacity.
+
+Only a release can tell this package that the processor lacks AVX-512. On such a machine, your program's plain `stet build` runs the AVX-512 design with narrower instructions, and the serial link takes 5 to 6 s. A JavaScript build also runs that design, and hasn't been timed.
+
+bench/main.stet writes requests of one size and reads each straight back, beside a `Deque<u8>` that moves one byte at a time:
 
 | Bytes in each request | Through the ring | Against the Deque |
 |-:|-:|-|
-| 1 | 0.1 GB/s | 1.5 times slower |
-| 4 | 0.4 to 0.7 GB/s | 2 times faster |
-| 16 | 2 to 3 GB/s | 7 times faster |
-| 256 | 7 to 10 GB/s | 20 to 30 times faster |
-| 4,096 or 65,536 | 12 to 17 GB/s | 30 to 50 times faster |
+| 1 | 0.1 GB/s | 2 times slower |
+| 4 | 0.5 GB/s | 1.3 times faster |
+| 16 | 1.7 GB/s | 4 times faster |
+| 256 | 13 GB/s | 35 times faster |
+| 4,096 | 22 GB/s | 70 times faster |
+| 65,536 | 14 GB/s | 40 times faster |
