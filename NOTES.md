@@ -11,7 +11,7 @@
 3. A write accepts exactly as much as fits, and a read returns exactly as much as is waiting, up to the length that I asked for.
 4. The ring never holds more than its capacity, and its capacity never changes.
 5. Peeking shows what the next read would return and consumes nothing. Discarding drops only the oldest bytes.
-6. Once I have a ring, using it never allocates or frees memory, and never crashes.
+6. Once I have a ring, using it never allocates or frees memory, and never crashes or hangs.
 
 ## Other rules
 - A ring that becomes empty keeps its read position, which doesn't go back to 0.

@@ -58,6 +58,8 @@ pub inline fn Ring.write(edit self, bytes: [u8]) -> Size {
   claim result == min(bytes.size, (old self).free_space())
   claim @contents() == (old self).contents() + bytes[..result]
   claim @read_position == old @read_position
+  claim never panics
+  claim terminates
   claim never allocates
   claim never frees
 
@@ -117,6 +119,8 @@ pub inline fn Ring.read(edit self, edit out: [u8]) -> Size {
   claim out == (old self).contents()[..result] + (old out)[result..]
   claim @contents() == (old self).contents()[result..]
   claim @read_position == (old @read_position + result) % max(@capacity(), 1)
+  claim never panics
+  claim terminates
   claim never allocates
   claim never frees
 
@@ -142,6 +146,8 @@ pub inline fn Ring.read(edit self, edit out: [u8]) -> Size {
 pub inline fn Ring.peek(self, edit out: [u8]) -> Size {
   claim result == min(out.size, @count)
   claim out == @contents()[..result] + (old out)[result..]
+  claim never panics
+  claim terminates
   claim never allocates
   claim never frees
 
@@ -174,6 +180,8 @@ pub inline fn Ring.discard(edit self, length: Size) -> ignorable Size {
   claim result == min(length, old @count)
   claim @contents() == (old self).contents()[result..]
   claim @read_position == (old @read_position + result) % max(@capacity(), 1)
+  claim never panics
+  claim terminates
   claim never allocates
   claim never frees
 
