@@ -42,9 +42,10 @@ For a ring of any capacity, in any state:
 - Over any series of writes, reads and peeks, no byte is lost, repeated or reordered (proved.stet).
 - A read or a discard advances the read position by the bytes that it handled, modulo the capacity, and a write leaves it alone.
 - The count never exceeds the capacity, and no call changes the capacity.
-- Those four calls always return, and never panic, allocate or free. The last two are checked for this package's native code, and not for a JavaScript build.
+- `is_empty` is true exactly when no bytes are waiting, `is_full` exactly when they fill the capacity, and `free_space` is the capacity less those bytes.
+- Every call but `Ring.new` always returns, and never panics, allocates or frees. The last two are checked for this package's native code, and not for a JavaScript build.
 
-That holds with and without AVX-512. `is_empty` and `is_full` are only tested. That a call copies at most two slices has no claim, and nor has anything under Speed. The tests also compare the ring with a plain list, try every state of rings of up to 6 bytes, make a million random calls in a built program, and stream over 100 MB through a ring of 16 MB.
+That holds with and without AVX-512. That a call copies at most two slices has no claim, and nor has anything under Speed. The tests also compare the ring with a plain list, try every state of rings of up to 6 bytes, make a million random calls in a built program, and stream over 100 MB through a ring of 16 MB.
 
 ## Speed
 Two things make it fast:

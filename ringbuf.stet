@@ -41,17 +41,40 @@ pub fn Ring.new(capacity: Size) -> Ring {
   Ring { storage: List.filled(capacity, u8(0)), start: 0, read_position: 0, count: 0 }
 }
 
-pub fn Ring.capacity(self) -> Size { @storage.size }
+pub fn Ring.capacity(self) -> Size {
+  claim terminates
+  claim never allocates
+  claim never frees
+
+  @storage.size
+}
 
 pub fn Ring.free_space(self) -> Size {
   claim result == @capacity() - @contents().size
+  claim terminates
+  claim never allocates
+  claim never frees
 
   @storage.size - @count
 }
 
-pub fn Ring.is_empty(self) -> Bool { @count == 0 }
+pub fn Ring.is_empty(self) -> Bool {
+  claim result == (@contents().size == 0)
+  claim terminates
+  claim never allocates
+  claim never frees
 
-pub fn Ring.is_full(self) -> Bool { @count == @storage.size }
+  @count == 0
+}
+
+pub fn Ring.is_full(self) -> Bool {
+  claim result == (@contents().size == @capacity())
+  claim terminates
+  claim never allocates
+  claim never frees
+
+  @count == @storage.size
+}
 
 // Adds as many of the bytes as fit, and returns how many that was. The caller keeps the rest.
 pub inline fn Ring.write(edit self, bytes: [u8]) -> Size {
