@@ -165,8 +165,8 @@ test "a write slides only a few bytes that don't wrap, and a caller can't tell" 
     (1, 0, true),
     (1601, 100, true),
     (1600, 100, false),
-    (90_000, max_slide_size, true),
-    (90_000, max_slide_size + 1, false),
+    (90_000, 4096, true),
+    (90_000, 4097, false),
     (capacity - 100, 100, true),
     (capacity - 100, 101, false),
   ] {
