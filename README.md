@@ -38,6 +38,7 @@ demo/main.stet parses messages that arrive in pieces. Run it with `stet run demo
 For a ring of any capacity, in any state:
 - A write, read, peek or discard gives the same result, contents, read position and count as it does on a plain ring that moves one byte at a time (plain.stet, compared in proved.stet).
 - A write accepts exactly the smaller of the request and the free space, and puts those bytes behind the ones that are waiting.
+- A write, read or peek copies at most two slices, which carry all of the bytes that it handled. A write that slides the waiting bytes counts that as one of its two. A discard copies nothing, and only a write changes the storage.
 - A write leaves the waiting bytes where they are in the storage, unless there are 4,096 or fewer.
 - A read, peek or discard handles exactly the smaller of the request and the count, oldest bytes first. A read or a peek leaves the rest of `out` alone.
 - Over any series of writes, reads and peeks, no byte is lost, repeated or reordered (proved.stet).
@@ -46,7 +47,7 @@ For a ring of any capacity, in any state:
 - `is_empty` is true exactly when no bytes are waiting, `is_full` exactly when they fill the capacity, and `free_space` is the capacity less those bytes.
 - Every call but `Ring.new` always returns, and never panics, allocates or frees. The last two are checked for this package's native code, and not for a JavaScript build.
 
-That holds with and without AVX-512. That a call copies at most two slices has no claim, and nor has anything under Speed. The tests also compare the ring with a plain list, try every state of rings of up to 6 bytes, make a million random calls in a built program, and stream over 100 MB through a ring of 16 MB.
+That holds with and without AVX-512. A slice is counted as one call of a copying function in copying.stet, and nothing under Speed has a claim. The tests also compare the ring with a plain list, try every state of rings of up to 6 bytes, make a million random calls in a built program, and stream over 100 MB through a ring of 16 MB.
 
 ## Speed
 Two things make it fast:

@@ -1,4 +1,5 @@
-// Ways to copy one slice that are faster than `copy_from` for some sizes.
+// Ways to copy one slice that are faster than `copy_from` for some sizes. The ring makes all of its
+// copies through this module, so that its claims can count them (`slices_copied`).
 //
 // A row is 64 bytes, which is one AVX-512 vector. AVX-512 can load or store just the start of a row
 // without a branch, and that's what a `copy_from` between a row and a slice becomes.
@@ -17,7 +18,7 @@ pub const max_short_size = 2 * row_size
 //
 // When sizes vary, a short copy spends most of its time on mispredicted branches. So this has few
 // of them, and makes the same moves for a wide range of sizes, by letting the moves overlap.
-pub inline fn copy_short(edit to: [u8], from: [u8], max_size: Size = max_short_size) {
+inline fn copy_short(edit to: [u8], from: [u8], max_size: Size = max_short_size) {
   require to.size == from.size, from.size <= max_size, max_size <= max_short_size
   claim to == from
 
@@ -99,7 +100,7 @@ pub inline fn is_long_and_aligned(position: Size, size: Size) -> Bool {
 }
 
 // Copies two rows at a time. With AVX-512, that takes half as many moves as `copy_from` does.
-pub simd fn copy_long(edit to: [u8], from: [u8]) {
+simd fn copy_long(edit to: [u8], from: [u8]) {
   require to.size == from.size, from.size > max_short_size
   claim to == from
   claim never panics
@@ -134,4 +135,46 @@ pub inline fn copy_slice(edit to: [u8], from: [u8], position: Size) {
   } else {
     to.copy_from(from)
   }
+}
+
+// A `copy_from` that claims can count. It's for the two sides of a wrap, which are rare, and where
+// the extra code of `copy_slice` made the serial link 20% slower.
+pub inline fn copy_plain(edit to: [u8], from: [u8]) {
+  require to.size == from.size
+  claim to == from
+
+  to.copy_from(from)
+}
+
+// Moves the `size` bytes at `start` to the front of the storage.
+pub inline fn slide_to_front(edit storage: [u8], start: Size, size: Size) {
+  require start + size <= storage.size
+  claim storage == (old storage)[start..start + size] + (old storage)[size..]
+
+  storage.copy_items(start, 0, size)
+}
+
+// How many slices a call has copied. This lists every public function here that copies, and none
+// of them may call another.
+pub spec fn slices_copied() -> Int {
+  fill_row.calls.size
+    + copy_from_rows.calls.size
+    + copy_slice.calls.size
+    + copy_plain.calls.size
+    + slide_to_front.calls.size
+}
+
+// Whether those copies carried these bytes, in one piece on each side of the wrap. Without this,
+// code could keep the count low by moving the bytes in some other way.
+pub spec fn were_copied_as_slices(bytes: [u8], until_wrap: Int) -> Bool {
+  cut = max(0, min(until_wrap, bytes.size))
+  was_copied_whole(bytes[..cut]) and was_copied_whole(bytes[cut..])
+}
+
+spec fn was_copied_whole(piece: [u8]) -> Bool {
+  piece.size == 0
+    or any fill_row(_, from) returned _ { from == piece }
+    or any copy_from_rows(to, _) returned _ { to == piece }
+    or any copy_slice(_, from, _) returned _ { from == piece }
+    or any copy_plain(_, from) returned _ { from == piece }
 }

@@ -86,6 +86,11 @@ pub inline fn Ring.write(edit self, bytes: [u8]) -> Size {
   // promises, so it's written out, and doesn't follow a change to `max_slide_size`.
   claim @start == old @start or old @count <= 4096
 
+  // A slide counts as one of the two slices.
+  claim copying.slices_copied() <= 2
+  claim copying.were_copied_as_slices(bytes[..result], @capacity() - @start - old @count)
+  claim @start == old @start or old @count == 0 or copying.slide_to_front called
+
   claim never panics
   claim terminates
   claim never allocates
@@ -101,7 +106,7 @@ pub inline fn Ring.write(edit self, bytes: [u8]) -> Size {
 
   fits = end + bytes.size <= @storage.size
   if copying.is_long_and_aligned(end, bytes.size) and fits and not @should_slide() {
-    copying.copy_long(edit @storage[end..end + bytes.size], bytes)
+    copying.copy_slice(edit @storage[end..end + bytes.size], bytes, end)
     @count += bytes.size
     return bytes.size
   }
@@ -111,7 +116,7 @@ pub inline fn Ring.write(edit self, bytes: [u8]) -> Size {
 
 fn Ring.write_any(edit self, bytes: [u8]) -> Size {
   if @should_slide() {
-    @storage.copy_items(@start, 0, @count)
+    copying.slide_to_front(edit @storage, @start, @count)
     @start = 0
   }
 
@@ -121,8 +126,8 @@ fn Ring.write_any(edit self, bytes: [u8]) -> Size {
   if accepted <= until_wrap {
     copying.copy_slice(edit @storage[end..end + accepted], bytes[..accepted], end)
   } else {
-    @storage[end..].copy_from(bytes[..until_wrap])
-    @storage[..accepted - until_wrap].copy_from(bytes[until_wrap..accepted])
+    copying.copy_plain(edit @storage[end..], bytes[..until_wrap])
+    copying.copy_plain(edit @storage[..accepted - until_wrap], bytes[until_wrap..accepted])
   }
 
   @count += accepted
@@ -147,6 +152,9 @@ pub inline fn Ring.read(edit self, edit out: [u8]) -> Size {
   claim out == (old self).contents()[..result] + (old out)[result..]
   claim @contents() == (old self).contents()[result..]
   claim @read_position == (old @read_position + result) % max(@capacity(), 1)
+  claim @storage == old @storage
+  claim copying.slices_copied() <= 2
+  claim copying.were_copied_as_slices(out[..result], @capacity() - old @start)
   claim never panics
   claim terminates
   claim never allocates
@@ -163,7 +171,7 @@ pub inline fn Ring.read(edit self, edit out: [u8]) -> Size {
 
   end = @start + out.size
   if copying.is_long_and_aligned(@start, out.size) and out.size <= @count and end <= @storage.size {
-    copying.copy_long(edit out, @storage[@start..end])
+    copying.copy_slice(edit out, @storage[@start..end], @start)
     return @discard(out.size)
   }
 
@@ -174,6 +182,8 @@ pub inline fn Ring.read(edit self, edit out: [u8]) -> Size {
 pub inline fn Ring.peek(self, edit out: [u8]) -> Size {
   claim result == min(out.size, @count)
   claim out == @contents()[..result] + (old out)[result..]
+  claim copying.slices_copied() <= 2
+  claim copying.were_copied_as_slices(out[..result], @capacity() - @start)
   claim never panics
   claim terminates
   claim never allocates
@@ -182,7 +192,7 @@ pub inline fn Ring.peek(self, edit out: [u8]) -> Size {
   // This doesn't use rows, since the caller is about to load these bytes (see `fill_row`).
   end = @start + out.size
   if out.size <= max_short_size and out.size <= @count and end <= @storage.size {
-    copying.copy_short(edit out, @storage[@start..end])
+    copying.copy_slice(edit out, @storage[@start..end], @start)
     return out.size
   }
 
@@ -195,8 +205,8 @@ fn Ring.peek_any(self, edit out: [u8]) -> Size {
   if copied <= until_wrap {
     copying.copy_slice(edit out[..copied], @storage[@start..@start + copied], @start)
   } else {
-    out[..until_wrap].copy_from(@storage[@start..])
-    out[until_wrap..copied].copy_from(@storage[..copied - until_wrap])
+    copying.copy_plain(edit out[..until_wrap], @storage[@start..])
+    copying.copy_plain(edit out[until_wrap..copied], @storage[..copied - until_wrap])
   }
 
   copied
@@ -208,6 +218,8 @@ pub inline fn Ring.discard(edit self, length: Size) -> ignorable Size {
   claim result == min(length, old @count)
   claim @contents() == (old self).contents()[result..]
   claim @read_position == (old @read_position + result) % max(@capacity(), 1)
+  claim @storage == old @storage
+  claim copying.slices_copied() == 0
   claim never panics
   claim terminates
   claim never allocates
