@@ -41,7 +41,7 @@ For a ring of any capacity, in any state:
 - A write, read or peek copies at most two slices, which carry all of the bytes that it handled. A write that slides the waiting bytes counts that as one of its two. A discard copies nothing, and only a write changes the storage.
 - A write leaves the waiting bytes where they are in the storage, unless there are 4,096 or fewer.
 - A read, peek or discard handles exactly the smaller of the request and the count, oldest bytes first. A read or a peek leaves the rest of `out` alone.
-- Over any series of writes, reads and peeks, no byte is lost, repeated or reordered (proved.stet).
+- Over any series of writes, reads, peeks and discards, no byte is lost, repeated or reordered: the bytes that were read or discarded, followed by those still waiting, are exactly those that were accepted (proved.stet).
 - A read or a discard advances the read position by the bytes that it handled, modulo the capacity, and a write leaves it alone.
 - The count never exceeds the capacity, and no call changes the capacity.
 - `is_empty` is true exactly when no bytes are waiting, `is_full` exactly when they fill the capacity, and `free_space` is the capacity less those bytes.

@@ -53,6 +53,22 @@ test "a ring with no capacity is both empty and full" {
   expect ring.peek(edit out) == 0 and ring.read(edit out) == 0 and ring.discard(1) == 0
 }
 
+test "the bytes that were read or discarded are the first that were accepted" {
+  var ring = Ring.new(5)
+  traffic = proved.make_calls(edit ring, [
+    :write(copy "abcdef".bytes),
+    :peek(3),
+    :discard(2),
+    :write(copy "ghi".bytes),
+    :read(4),
+    :discard(1 << 56),
+    :write(copy "jk".bytes),
+  ])
+
+  expect traffic.accepted == "abcdeghjk".bytes and traffic.consumed == "abcdegh".bytes
+  expect ring.count == 2 and ring.read_position == 2
+}
+
 // A ring and a plain one. Each method makes the same call on both, and expects the same outcome.
 type Pair { ring: Ring, plain: PlainRing, rng: random.Rng }
 
