@@ -45,7 +45,8 @@ pub fn make_calls(edit ring: Ring, calls: [Call]) -> Traffic {
 }
 
 // The laws below say that the two rings start alike, and that the same call on both gives the same
-// answer and leaves them alike.
+// answer and leaves them alike. Each also names the calls that it makes, since doing nothing would
+// leave the rings alike too.
 spec fn are_alike(ring: Ring, plain: PlainRing) -> Bool {
   ring.capacity() == plain.capacity()
     and ring.read_position == plain.read_position
@@ -54,13 +55,14 @@ spec fn are_alike(ring: Ring, plain: PlainRing) -> Bool {
 }
 
 pub fn make_both(capacity: Size) -> (Ring, PlainRing) {
-  claim are_alike(result.0, result.1)
+  claim are_alike(result.0, result.1) and result.0.capacity() == capacity
 
   (Ring.new(capacity), PlainRing.new(capacity))
 }
 
 pub fn write_to_both(edit ring: Ring, edit plain: PlainRing, bytes: [u8]) -> (Size, Size) {
   claim if are_alike(old ring, old plain) { result.0 == result.1 and are_alike(ring, plain) }
+  claim Ring.write(_, bytes) called and PlainRing.write(_, bytes) called
 
   (ring.write(bytes), plain.write(bytes))
 }
@@ -75,6 +77,8 @@ pub fn read_from_both(
     result.0 == result.1 and out == plain_out and are_alike(ring, plain)
   }
 
+  claim Ring.read called and PlainRing.read called
+
   (ring.read(edit out), plain.read(edit plain_out))
 }
 
@@ -88,11 +92,14 @@ pub fn peek_at_both(
     result.0 == result.1 and out == plain_out
   }
 
+  claim Ring.peek called and PlainRing.peek called
+
   (ring.peek(edit out), plain.peek(edit plain_out))
 }
 
 pub fn discard_from_both(edit ring: Ring, edit plain: PlainRing, length: Size) -> (Size, Size) {
   claim if are_alike(old ring, old plain) { result.0 == result.1 and are_alike(ring, plain) }
+  claim Ring.discard(_, length) called and PlainRing.discard(_, length) called
 
   (ring.discard(length), plain.discard(length))
 }
