@@ -47,7 +47,24 @@ For a ring of any capacity, in any state:
 - `is_empty` is true exactly when no bytes are waiting, `is_full` exactly when they fill the capacity, and `free_space` is the capacity less those bytes.
 - Every call but `Ring.new` always returns, and never panics, allocates or frees. The last two are checked for this package's native code, and not for a JavaScript build.
 
-That holds with and without AVX-512. A slice is counted as one call of a copying function in copying.stet, and nothing under Speed has a claim. The tests also compare the ring with a plain list, try every state of rings of up to 6 bytes, make a million random calls in a built program, and stream over 100 MB through a ring of 16 MB.
+That holds with and without AVX-512. A slice is counted as one call of a copying function in copying.stet, and nothing under Speed has a claim.
+
+## What's tested
+`stet test` compares the ring with a plain list and with the plain ring, and tries every state of rings of up to 6 bytes. It runs both the AVX-512 design and the fallback, but a lane at a time, and not on the processor's vectors.
+
+`stet test --scripts` also runs these:
+- test/large.stet streams over 100 MB through a ring of 16 MB, in a development build.
+- test/mixed.stet makes a million random calls, also in a development build. That only runs the fallback.
+- test/vectors.sh makes those calls on the processor's own vectors, with and without AVX-512. It does so in this package's build, and in the build and the release of another project that imports it. If it finds no AVX-512 on the machine, it still runs every build, and then reports itself as skipped.
+
+To run the million calls on real vectors by hand:
+
+```sh
+stet build test/mixed.stet -o tmp/mixed && tmp/mixed              # With AVX-512, if you have it.
+stet build test/mixed.stet --no-avx512 -o tmp/mixed && tmp/mixed  # Without it.
+```
+
+No test runs a JavaScript or Wasm build.
 
 ## Speed
 Two things make it fast:

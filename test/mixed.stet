@@ -1,5 +1,6 @@
 // Makes a million calls of random kinds and sizes, on rings of several capacities, and checks each
-// answer. Unlike the other tests, this can be built, and so run on the processor's own vectors.
+// answer. As a script it gets a development build, which never takes the branches for AVX-512, so
+// vectors.sh also runs it optimized.
 import random
 import ringbuf { Ring }
 
