@@ -39,7 +39,7 @@ For a ring of any capacity, in any state:
 - A write, read, peek or discard gives the same result, contents, read position and count as it does on a plain ring that moves one byte at a time (plain.stet, compared in proved.stet).
 - A write accepts exactly the smaller of the request and the free space, and puts those bytes behind the ones that are waiting.
 - A write, read or peek copies at most two slices, which carry all of the bytes that it handled. A write that slides the waiting bytes counts that as one of its two. A discard copies nothing, and only a write changes the storage.
-- A write leaves the waiting bytes where they are in the storage, unless there are 4,096 or fewer.
+- A write leaves the waiting bytes where they are in the storage, unless there are 4,096 or fewer, and a slide never copies more than that.
 - A read, peek or discard handles exactly the smaller of the request and the count, oldest bytes first. A read or a peek leaves the rest of `out` alone.
 - Over any series of writes, reads, peeks and discards, no byte is lost, repeated or reordered: the bytes that were read or discarded, followed by those still waiting, are exactly those that were accepted (proved.stet).
 - A read or a discard advances the read position by the bytes that it handled, modulo the capacity, and a write leaves it alone.
