@@ -47,7 +47,10 @@ For a ring of any capacity, in any state:
 - `is_empty` is true exactly when no bytes are waiting, `is_full` exactly when they fill the capacity, and `free_space` is the capacity less those bytes.
 - Every call but `Ring.new` always returns, and never panics, allocates or frees. The last two are checked for this package's native code, and not for a JavaScript build.
 
-That holds with and without AVX-512. A slice is counted as one call of a copying function in copying.stet, and nothing under Speed has a claim.
+That holds for the source of both the AVX-512 design and its fallback. The proofs stop here:
+- A slice is one call of a copying function in copying.stet. Each is proved to copy the right bytes, but not to do it in few moves, and a short one may touch up to 128 bytes of the storage. A needless extra copy that went around those functions wouldn't be counted.
+- Nothing under Speed has a claim.
+- The machine code that's built from this source is only tested.
 
 ## What's tested
 `stet test` compares the ring with a plain list and with the plain ring, and tries every state of rings of up to 6 bytes. It runs both the AVX-512 design and the fallback, but a lane at a time, and not on the processor's vectors.
