@@ -35,7 +35,7 @@ fn main() {
 demo/main.stet parses messages that arrive in pieces. Run it with `stet run demo/main.stet`.
 
 ## What's proved
-For a ring of any capacity, in any state:
+For a ring of any capacity, in any state, and a request of any size:
 - A write, read, peek or discard gives the same result, contents, read position and count as it does on a plain ring that moves one byte at a time (plain.stet, compared in proved.stet).
 - A write accepts exactly the smaller of the request and the free space, and puts those bytes behind the ones that are waiting.
 - A write, read or peek copies at most two slices, which carry all of the bytes that it handled. A write that slides the waiting bytes counts that as one of its two. A discard copies nothing, and only a write changes the storage.

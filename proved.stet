@@ -47,6 +47,9 @@ pub fn make_calls(edit ring: Ring, calls: [Call]) -> Traffic {
 // The laws below say that the two rings start alike, and that the same call on both gives the same
 // answer and leaves them alike. Each also names the calls that it makes, since doing nothing would
 // leave the rings alike too.
+//
+// A call's own claims leave out any argument that its `require` or its types refuse. These laws
+// pass any argument and never panic, so no call can refuse one.
 spec fn are_alike(ring: Ring, plain: PlainRing) -> Bool {
   ring.capacity() == plain.capacity()
     and ring.read_position == plain.read_position
@@ -56,6 +59,7 @@ spec fn are_alike(ring: Ring, plain: PlainRing) -> Bool {
 
 pub fn make_both(capacity: Size) -> (Ring, PlainRing) {
   claim are_alike(result.0, result.1) and result.0.capacity() == capacity
+  claim never panics
 
   (Ring.new(capacity), PlainRing.new(capacity))
 }
@@ -63,6 +67,7 @@ pub fn make_both(capacity: Size) -> (Ring, PlainRing) {
 pub fn write_to_both(edit ring: Ring, edit plain: PlainRing, bytes: [u8]) -> (Size, Size) {
   claim if are_alike(old ring, old plain) { result.0 == result.1 and are_alike(ring, plain) }
   claim Ring.write(_, bytes) called and PlainRing.write(_, bytes) called
+  claim never panics
 
   (ring.write(bytes), plain.write(bytes))
 }
@@ -78,6 +83,7 @@ pub fn read_from_both(
   }
 
   claim Ring.read called and PlainRing.read called
+  claim never panics
 
   (ring.read(edit out), plain.read(edit plain_out))
 }
@@ -93,6 +99,7 @@ pub fn peek_at_both(
   }
 
   claim Ring.peek called and PlainRing.peek called
+  claim never panics
 
   (ring.peek(edit out), plain.peek(edit plain_out))
 }
@@ -100,6 +107,14 @@ pub fn peek_at_both(
 pub fn discard_from_both(edit ring: Ring, edit plain: PlainRing, length: Size) -> (Size, Size) {
   claim if are_alike(old ring, old plain) { result.0 == result.1 and are_alike(ring, plain) }
   claim Ring.discard(_, length) called and PlainRing.discard(_, length) called
+  claim never panics
 
   (ring.discard(length), plain.discard(length))
+}
+
+// Nor can any state of a ring be one that its queries refuse.
+pub fn ask_each_query(ring: Ring) -> (Size, Size, Bool, Bool) {
+  claim never panics
+
+  (ring.capacity(), ring.free_space(), ring.is_empty(), ring.is_full())
 }
