@@ -48,7 +48,8 @@ For a ring of any capacity, in any state, and a request of any size:
 - Every call but `Ring.new` always returns, and never panics, allocates or frees. The last two are checked for this package's native code, and not for a JavaScript build.
 
 That holds for the source of both the AVX-512 design and its fallback. The proofs stop here:
-- A slice is one call of a copying function in copying.stet. Each is proved to copy the right bytes, but not to do it in few moves, and a short one may touch up to 128 bytes of the storage. A needless extra copy that went around those functions wouldn't be counted.
+- A slice is one call of a copying function in copying.stet. Each is proved to copy the right bytes, but not to do it in few moves, and a short one may touch up to 128 bytes of the storage.
+- A needless extra copy that went around those functions wouldn't be counted. package.stet keeps `copy_from` and `copy_items` out of the other modules, but not a loop. That a short call makes no pass over a large ring is only tested.
 - Nothing under Speed has a claim.
 - The machine code that's built from this source is only tested.
 

@@ -194,6 +194,27 @@ test "a write slides only a few bytes that don't wrap, and a caller can't tell" 
   }
 }
 
+// No claim limits a call's work. If these calls each made a pass over the storage, or over the
+// waiting bytes, the test would run out of steps.
+test "a short call does little work on a large ring" {
+  capacity = 1 << 22
+  var ring = Ring.new(capacity), bytes = [u8(1); 200]
+  for start in [0, 1, capacity / 2, capacity - 1] {
+    for count in [0, 200, capacity / 2 - 1, capacity - 200] {
+      for length in [1, 100, 200] {
+        for _ in 0..5000 {
+          ring.start = start
+          ring.count = count
+          expect ring.write(bytes[..length]) == length
+          expect ring.peek(edit bytes[..length]) == length
+          expect ring.read(edit bytes[..length]) == length
+          expect ring.discard(length) == min(length, count)
+        }
+      }
+    }
+  }
+}
+
 test "random calls equal moving one byte at a time" (capacity: u16, longest: u16, seed: u32) {
   var pair = Pair.new(capacity), rng = random.new(seed)
   for _ in 0..40 {
