@@ -60,6 +60,7 @@ That holds for the source of both the AVX-512 design and its fallback. The proof
 - test/large.stet streams over 100 MB through a ring of 16 MB, in a development build.
 - test/mixed.stet makes a million random calls, also in a development build. That only runs the fallback.
 - test/vectors.sh makes those calls on the processor's own vectors, with and without AVX-512. It does so in this package's build, and in the build and the release of another project that imports it. If it finds no AVX-512 on the machine, it still runs every build, and then reports itself as skipped.
+- test/portable.sh makes those calls as JavaScript and as Wasm, in a development build and a release of each.
 
 To run the million calls on real vectors by hand:
 
@@ -67,8 +68,6 @@ To run the million calls on real vectors by hand:
 stet build test/mixed.stet -o tmp/mixed && tmp/mixed              # With AVX-512, if you have it.
 stet build test/mixed.stet --no-avx512 -o tmp/mixed && tmp/mixed  # Without it.
 ```
-
-No test runs a JavaScript or Wasm build.
 
 ## Speed
 Two things make it fast:
