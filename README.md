@@ -21,7 +21,7 @@ fn main() {
 
 | Call | What it does |
 |-|-|
-| `Ring.new(capacity)` | Makes an empty ring, of any capacity that memory allows. This is the only call that allocates. |
+| `Ring.new(capacity)` | Makes an empty ring, of any capacity that memory allows. This is the only call that allocates, except in JavaScript. |
 | `write(bytes)` | Adds as many of the bytes as fit. |
 | `read(edit out)` | Moves the oldest bytes to the start of `out`, until it's full or the ring is empty. |
 | `peek(edit out)` | Like `read`, but leaves the bytes in the ring. |
@@ -45,11 +45,12 @@ For a ring of any capacity, in any state, and a request of any size:
 - A read or a discard advances the read position by the bytes that it handled, modulo the capacity, and a write leaves it alone.
 - The count never exceeds the capacity, and no call changes the capacity.
 - `is_empty` is true exactly when no bytes are waiting, `is_full` exactly when they fill the capacity, and `free_space` is the capacity less those bytes.
-- Every call but `Ring.new` always returns, and never panics, allocates or frees. The last two are checked for this package's native code, and not for a JavaScript build.
+- Every call but `Ring.new` always returns, and never panics, allocates or frees.
 
 That holds for the source of both the AVX-512 design and its fallback. The proofs stop here:
 - A slice is one call of a copying function in copying.stet. Each is proved to copy the right bytes, but not to do it in few moves, and a short one may touch up to 128 bytes of the storage.
 - A needless extra copy that went around those functions wouldn't be counted. package.stet keeps `copy_from` and `copy_items` out of the other modules, but not a loop. That a short call makes no pass over a large ring is only tested.
+- Allocating and freeing are checked in this package's own native build. To check yours, put `claim never allocates` and `claim never frees` on the function that uses the ring. In JavaScript, reads and writes do allocate.
 - Nothing under Speed has a claim.
 - The machine code that's built from this source is only tested.
 
@@ -81,9 +82,11 @@ These times are from one noisy x86-64 machine. To repeat one, run `stet build be
 | bench/serial | 4 GB of short messages, written to a ring of 4,096 bytes in bursts of 1 to 64 | 2.2 to 2.6 s | 3.1 to 3.5 s |
 | bench/audio | 100 GB, written to a ring of 192,000 bytes by 1,920 and read by 4,096 | 1.6 to 2.1 s | 2.2 to 2.5 s |
 
-The audio program's peak memory is 136 KB, which is less than its ring's capacity.
+The audio program's peak memory is 136 KB, which is less than its ring's capacity. The system supplies a large ring's pages as they're first written, so such a write can wait for a page fault. To get that over with, fill the ring and discard it all before you start.
 
-Only a release can tell this package that the processor lacks AVX-512. On such a machine, your program's plain `stet build` runs the AVX-512 design with narrower instructions, and the serial link takes 5 to 6 s. A JavaScript build also runs that design, and hasn't been timed.
+Only a release can tell this package that the processor lacks AVX-512. On such a machine, your program's plain `stet build` runs the AVX-512 design with narrower instructions, and the serial link takes 5 to 6 s.
+
+A JavaScript build also runs that design, which suits it badly. The audio capture moves about 0.6 GB/s there, and requests of up to 32 bytes are slower than moving one byte at a time. A Wasm release is about 20 times faster, or more.
 
 bench/main.stet writes requests of one size and reads each straight back, beside a `Deque<u8>` that moves one byte at a time:
 
