@@ -25,6 +25,7 @@ fn main() {
 | `write(bytes)` | Adds as many of the bytes as fit. |
 | `read(edit out)` | Moves the oldest bytes to the start of `out`, until it's full or the ring is empty. |
 | `peek(edit out)` | Like `read`, but leaves the bytes in the ring. |
+| `peek_at(offset, edit out)` | Like `peek`, but starts `offset` bytes past the oldest, and returns 0 at or past the end. |
 | `discard(length)` | Drops the oldest `length` bytes, or all of them if fewer are waiting. |
 | `count`, `read_position` | How many bytes are waiting, and how many have been read or discarded, modulo the capacity. |
 | `capacity()`, `free_space()`, `is_empty()`, `is_full()` | Say how much room there is. |

@@ -76,6 +76,23 @@ pub fn PlainRing.peek(self, edit out: [u8]) -> Size {
   copied
 }
 
+pub fn PlainRing.peek_at(self, offset: Size, edit out: [u8]) -> Size {
+  claim result == min(out.size, max(@count - offset, 0))
+  claim out == @contents()[min(offset, @count)..][..result] + (old out)[result..]
+  claim never panics
+  claim terminates
+
+  var copied: Size = 0
+  while copied < out.size and offset + copied < @count {
+    invariant out == @contents()[min(offset, @count)..][..copied] + (old out)[copied..]
+
+    out[copied] = @storage[(@read_position + offset + copied) % @storage.size]
+    copied += 1
+  }
+
+  copied
+}
+
 pub fn PlainRing.discard(edit self, length: Size) -> Size {
   claim result == min(length, old @count)
   claim @contents() == (old self).contents()[result..]

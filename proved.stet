@@ -104,6 +104,23 @@ pub fn peek_at_both(
   (ring.peek(edit out), plain.peek(edit plain_out))
 }
 
+pub fn peek_at_offset_in_both(
+  ring: Ring,
+  plain: PlainRing,
+  offset: Size,
+  edit out: [u8],
+  edit plain_out: [u8],
+) -> (Size, Size) {
+  claim if are_alike(ring, plain) and old out == old plain_out {
+    result.0 == result.1 and out == plain_out
+  }
+
+  claim Ring.peek_at(_, offset, _) called and PlainRing.peek_at(_, offset, _) called
+  claim never panics
+
+  (ring.peek_at(offset, edit out), plain.peek_at(offset, edit plain_out))
+}
+
 pub fn discard_from_both(edit ring: Ring, edit plain: PlainRing, length: Size) -> (Size, Size) {
   claim if are_alike(old ring, old plain) { result.0 == result.1 and are_alike(ring, plain) }
   claim Ring.discard(_, length) called and PlainRing.discard(_, length) called

@@ -202,15 +202,39 @@ pub inline fn Ring.peek(self, edit out: [u8]) -> Size {
 
 fn Ring.peek_any(self, edit out: [u8]) -> Size {
   copied = min(out.size, @count)
-  until_wrap = @storage.size - @start
-  if copied <= until_wrap {
-    copying.copy_slice(edit out[..copied], @storage[@start..@start + copied], @start)
-  } else {
-    copying.copy_plain(edit out[..until_wrap], @storage[@start..])
-    copying.copy_plain(edit out[until_wrap..copied], @storage[..copied - until_wrap])
-  }
-
+  @copy_out(@start, edit out[..copied])
   copied
+}
+
+// Like `peek`, but starts `offset` bytes past the oldest. Returns 0 at or past the end.
+pub fn Ring.peek_at(self, offset: Size, edit out: [u8]) -> Size {
+  claim result == min(out.size, max(@count - offset, 0))
+  claim out == @contents()[min(offset, @count)..][..result] + (old out)[result..]
+  claim copying.slices_copied() <= 2
+  claim copying.were_copied_as_slices(out[..result], @capacity() - @start - offset)
+  claim never panics
+  claim terminates
+  claim never allocates
+  claim never frees
+
+  if offset >= @count { return 0 }
+
+  copied = min(out.size, @count - offset)
+  @copy_out(@position_after(@start, offset), edit out[..copied])
+  copied
+}
+
+// Fills `out` from `position` in the storage, wrapping around its end.
+inline fn Ring.copy_out(self, position: Size, edit out: [u8]) {
+  require position <= @storage.size, out.size <= @storage.size
+
+  until_wrap = @storage.size - position
+  if out.size <= until_wrap {
+    copying.copy_slice(edit out, @storage[position..position + out.size], position)
+  } else {
+    copying.copy_plain(edit out[..until_wrap], @storage[position..])
+    copying.copy_plain(edit out[until_wrap..], @storage[..out.size - until_wrap])
+  }
 }
 
 // Drops the oldest `length` bytes, or all of them if fewer are waiting. Returns how many it

@@ -46,6 +46,21 @@ test "a peek consumes nothing, and a discard drops the oldest bytes" {
   expect ring.discard(1 << 56) == 4 and ring.is_empty()
 }
 
+// Returns a ring that holds "efghij", with the wrap between the h and the i.
+fn wrapped_ring() -> Ring {
+  var ring = Ring.new(8)
+  expect ring.write("abcdef") == 6 and ring.discard(4) == 4 and ring.write("ghij") == 4
+  ring
+}
+
+test "a peek at an offset starts that many bytes in, and consumes nothing" {
+  ring = wrapped_ring()
+  var out = [u8('.'); 5]
+  expect ring.peek_at(3, edit out) == 3 and out[..] == "hij..".bytes
+  expect ring.peek_at(each(6, 1000, 1 << 56), edit out) == 0 and out[..] == "hij..".bytes
+  expect ring.count == 6 and ring.read_position == 4
+}
+
 test "a ring with no capacity is both empty and full" {
   var ring = Ring.new(0), out = [u8(0); 1]
   expect ring.is_empty() and ring.is_full()
@@ -110,6 +125,13 @@ fn Pair.peek(edit self, length: Size) {
   expect copied == expected and out == plain_out
 }
 
+fn Pair.peek_at(edit self, offset: Size, length: Size) {
+  var out = @rng.bytes(length), plain_out = copy out
+  (copied, expected) =
+    proved.peek_at_offset_in_both(@ring, @plain, offset, edit out, edit plain_out)
+  expect copied == expected and out == plain_out
+}
+
 fn Pair.discard(edit self, length: Size) {
   (dropped, expected) = proved.discard_from_both(edit @ring, edit @plain, length)
   expect dropped == expected
@@ -125,6 +147,7 @@ fn Pair.try_each_call(self, length: Size) {
   var written = copy self, taken = copy self, discarded = copy self
   written.write(length)
   taken.peek(length)
+  for offset in [0, 1, 2, 3, 4, 5, 6, 7, 64] { taken.peek_at(offset, length) }
   taken.read(length)
   discarded.discard(length)
 }
@@ -207,6 +230,7 @@ test "a short call does little work on a large ring" {
           ring.count = count
           expect ring.write(bytes[..length]) == length
           expect ring.peek(edit bytes[..length]) == length
+          expect ring.peek_at(count, edit bytes[..length]) == length
           expect ring.read(edit bytes[..length]) == length
           expect ring.discard(length) == min(length, count)
         }
@@ -219,10 +243,11 @@ test "random calls equal moving one byte at a time" (capacity: u16, longest: u16
   var pair = Pair.new(capacity), rng = random.new(seed)
   for _ in 0..40 {
     length = rng.between(0, longest >> rng.below(12))
-    match rng.below(5) {
+    match rng.below(6) {
       0 | 1 => pair.write(length)
       2 => pair.read(length)
       3 => pair.peek(length)
+      4 => pair.peek_at(rng.between(0, pair.ring.count + 1), length)
       else => pair.discard(length)
     }
   }
