@@ -111,3 +111,24 @@ pub fn PlainRing.discard(edit self, length: Size) -> Size {
 
   dropped
 }
+
+pub fn PlainRing.find(self, pattern: [u8], offset: Size) -> Size? {
+  claim never panics
+  claim terminates
+
+  if pattern.is_empty() { return none }
+  for at in offset..@count {
+    if @has_at(pattern, at) { return at }
+  }
+
+  none
+}
+
+fn PlainRing.has_at(self, pattern: [u8], offset: Size) -> Bool {
+  for i, byte in pattern {
+    if offset + i >= @count { return false }
+    if @storage[(@read_position + offset + i) % @storage.size] != byte { return false }
+  }
+
+  true
+}

@@ -129,6 +129,13 @@ pub fn discard_from_both(edit ring: Ring, edit plain: PlainRing, length: Size) -
   (ring.discard(length), plain.discard(length))
 }
 
+pub fn find_in_both(ring: Ring, plain: PlainRing, pattern: [u8], offset: Size) -> (Size?, Size?) {
+  claim Ring.find(_, pattern, offset) called and PlainRing.find(_, pattern, offset) called
+  claim never panics
+
+  (ring.find(pattern, offset), plain.find(pattern, offset))
+}
+
 // Nor can any state of a ring be one that its queries refuse.
 pub fn ask_each_query(ring: Ring) -> (Size, Size, Bool, Bool) {
   claim never panics

@@ -9,6 +9,7 @@
 pub module
 
 import ./copying { max_short_size, row_size }
+import ./searching
 
 must not panic
 
@@ -255,6 +256,22 @@ pub inline fn Ring.discard(edit self, length: Size) -> ignorable Size {
   @read_position = @position_after(@read_position, dropped)
   @count -= dropped
   dropped
+}
+
+// Returns the offset of the first match of `pattern` that starts at `offset` or later. Both count
+// from the oldest byte. A match lies wholly in the waiting bytes, and an empty pattern has none.
+pub fn Ring.find(self, pattern: [u8], offset: Size = 0) -> Size? {
+  claim copying.slices_copied() == 0
+  claim never panics
+  claim terminates
+  claim never allocates
+  claim never frees
+
+  if pattern.is_empty() or pattern.size > @count - offset { return none }
+
+  size = @count - offset
+  front = @storage[@position_after(@start, offset)..].first_items(size)
+  offset + try searching.find(front, @storage[..size - front.size], pattern)
 }
 
 // Returns the position that's `offset` bytes past `position`. That's less than two laps from the

@@ -61,6 +61,16 @@ test "a peek at an offset starts that many bytes in, and consumes nothing" {
   expect ring.count == 6 and ring.read_position == 4
 }
 
+test "a find gives the first match at or after an offset, even across the wrap" {
+  ring = wrapped_ring()
+  expect ring.find("hi") == 3 and ring.find("hi", 3) == 3
+  expect ring.find("hi", each(4, 6, 7, 1 << 56)) is none
+}
+
+test "a find doesn't match bytes that have been consumed, or an empty pattern" {
+  expect wrapped_ring().find(each("de", "jc", ""), 0) is none
+}
+
 test "a ring with no capacity is both empty and full" {
   var ring = Ring.new(0), out = [u8(0); 1]
   expect ring.is_empty() and ring.is_full()
@@ -98,15 +108,27 @@ fn Pair.at(capacity: Size, read_position: Size, start: Size, count: Size) -> Pai
   pair.write(read_position)
   pair.discard(read_position)
   pair.write(count)
-
-  pair.ring.storage.rotate_left(pair.ring.start)
-  pair.ring.storage.rotate_right(start)
-  pair.ring.start = start
+  pair.move_to(start)
   pair
 }
 
-fn Pair.write(edit self, length: Size) {
-  bytes = @rng.bytes(length)
+// Returns rings that hold these bytes, which both have at `start` in their storage.
+fn Pair.holding(capacity: Size, start: Size, bytes: [u8]) -> Pair {
+  var pair = Pair.at(capacity, start, start, 0)
+  pair.write_bytes(bytes)
+  pair.move_to(start)
+  pair
+}
+
+fn Pair.move_to(edit self, start: Size) {
+  @ring.storage.rotate_left(@ring.start)
+  @ring.storage.rotate_right(start)
+  @ring.start = start
+}
+
+fn Pair.write(edit self, length: Size) { @write_bytes(@rng.bytes(length)) }
+
+fn Pair.write_bytes(edit self, bytes: [u8]) {
   (accepted, expected) = proved.write_to_both(edit @ring, edit @plain, bytes)
   expect accepted == expected
   @expect_alike()
@@ -138,6 +160,11 @@ fn Pair.discard(edit self, length: Size) {
   @expect_alike()
 }
 
+fn Pair.find(self, pattern: [u8], offset: Size) {
+  (found, expected) = proved.find_in_both(@ring, @plain, pattern, offset)
+  expect found == expected
+}
+
 fn Pair.expect_alike(edit self) {
   expect @ring.read_position == @plain.read_position and @ring.count == @plain.count
   @peek(@plain.count)
@@ -159,6 +186,32 @@ test "in every state of a small ring, each call equals moving one byte at a time
         for count in 0..=capacity {
           pair = Pair.at(capacity, read_position, start, count)
           for length in 0..=7 { pair.try_each_call(length) }
+        }
+      }
+    }
+  }
+}
+
+// Every word of a's and b's, up to this size. With only two letters, matches often overlap.
+fn words_up_to(max_size: Size) -> List<List<u8>> {
+  var words = List<List<u8>>()
+  for size in 0..=max_size {
+    for bits in 0..1 << size {
+      words.push(List.filled_by(size, i => u8('a' + ((bits >> i) & 1))))
+    }
+  }
+
+  words
+}
+
+test "in every state of a small ring, a find equals comparing one byte at a time" {
+  patterns = words_up_to(5)
+  for capacity in 0..=6 {
+    for start in 0..max(capacity, 1) {
+      for waiting in words_up_to(capacity) {
+        pair = Pair.holding(capacity, start, waiting)
+        for pattern in patterns {
+          for offset in 0..=waiting.size + 1 { pair.find(pattern, offset) }
         }
       }
     }
