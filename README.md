@@ -28,6 +28,7 @@ fn main() {
 | `peek_at(offset, edit out)` | Like `peek`, but starts `offset` bytes past the oldest, and returns 0 at or past the end. |
 | `discard(length)` | Drops the oldest `length` bytes, or all of them if fewer are waiting. |
 | `find(pattern, offset = 0)` | Gives the offset of the first match that starts at `offset` or later, or none. An empty pattern is never found. |
+| `read_record(delimiter, edit out)` | Moves the bytes before the first `delimiter` to the start of `out`, or drops a record that's too long. |
 | `count`, `read_position` | How many bytes are waiting, and how many have been read or discarded, modulo the capacity. |
 | `capacity()`, `free_space()`, `is_empty()`, `is_full()` | Say how much room there is. |
 | `contents()` | The waiting bytes, oldest first, for use in your own claims only. |

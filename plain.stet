@@ -3,8 +3,14 @@
 //
 // A comparison leaves out any call that panics or never ends, so each claims that there are none.
 
-pub type PlainRing { storage: List<u8>, pub readonly read_position: Size, pub readonly count: Size }
-  where count <= storage.size and (read_position < storage.size or read_position == 0)
+import ./ringbuf { RecordAnswer }
+
+pub type PlainRing {
+  storage: List<u8>,
+  pub readonly read_position: Size,
+  pub readonly count: Size,
+  pub readonly is_dropping: Bool = false,
+} where count <= storage.size and (read_position < storage.size or read_position == 0)
   claim every pub method { @capacity() == (old self).capacity() }
 
 pub fn PlainRing.new(capacity: Size) -> PlainRing {
@@ -131,4 +137,30 @@ fn PlainRing.has_at(self, pattern: [u8], offset: Size) -> Bool {
   }
 
   true
+}
+
+pub fn PlainRing.read_record(edit self, delimiter: [u8], edit out: [u8]) -> RecordAnswer {
+  claim never panics
+  claim terminates
+
+  if delimiter.size == 0 or delimiter.size > @capacity() { return :bad_delimiter }
+
+  limit = min(out.size, @capacity() - delimiter.size)
+  match @find(delimiter, 0) {
+    some(length) if length <= limit and not @is_dropping => {
+      _ = @read(edit out[..length])
+      _ = @discard(delimiter.size)
+      :record(length: length)
+    }
+    some(length) => {
+      @is_dropping = false
+      :too_long(dropped: @discard(length + delimiter.size), has_ended: true)
+    }
+    none => {
+      if @count >= limit + delimiter.size { @is_dropping = true }
+      kept = delimiter.size - 1
+      if not @is_dropping or @count <= kept { return :not_yet }
+      :too_long(dropped: @discard(@count - kept), has_ended: false)
+    }
+  }
 }

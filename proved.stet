@@ -1,6 +1,6 @@
 // Laws about several calls. This file is only here for its proofs, and users can't import it.
 import ./plain { PlainRing }
-import ./ringbuf { Ring }
+import ./ringbuf { RecordAnswer, Ring }
 
 pub type Call = write(List<u8>) | read(Size) | peek(Size) | discard(Size)
 
@@ -134,6 +134,19 @@ pub fn find_in_both(ring: Ring, plain: PlainRing, pattern: [u8], offset: Size) -
   claim never panics
 
   (ring.find(pattern, offset), plain.find(pattern, offset))
+}
+
+pub fn read_record_from_both(
+  edit ring: Ring,
+  edit plain: PlainRing,
+  delimiter: [u8],
+  edit out: [u8],
+  edit plain_out: [u8],
+) -> (RecordAnswer, RecordAnswer) {
+  claim Ring.read_record(_, delimiter, _) called and PlainRing.read_record(_, delimiter, _) called
+  claim never panics
+
+  (ring.read_record(delimiter, edit out), plain.read_record(delimiter, edit plain_out))
 }
 
 // Nor can any state of a ring be one that its queries refuse.

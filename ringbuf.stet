@@ -23,16 +23,31 @@ const min_slide_ratio = 16
 //
 // `read_position` is how many bytes have been read or discarded, modulo the capacity. It's the same
 // as `start` until a write slides the waiting bytes back to the front of the storage.
+//
+// `is_dropping` says that `read_record` has dropped the start of an overlong record, and hasn't
+// met its delimiter yet.
 pub type Ring {
   storage: List<u8>,
   start: Size,
   pub readonly read_position: Size,
   pub readonly count: Size,
+  is_dropping: Bool = false,
 }
   where count <= storage.size,
     start < storage.size or start == 0,
     read_position < storage.size or read_position == 0
   claim every pub method { @capacity() == (old self).capacity() }
+
+// What `read_record` did.
+pub type RecordAnswer =
+  // It copied a record of this length to the buffer, and consumed it and its delimiter.
+  | record(length: Size)
+  // It dropped this many bytes of an overlong record, including the delimiter if that ended it.
+  | too_long(dropped: Size, has_ended: Bool)
+  // There was nothing to hand over or drop. The ring has room for another byte.
+  | not_yet
+  // The delimiter is empty, or longer than the capacity.
+  | bad_delimiter
 
 // Makes an empty ring. The capacity needn't be a power of two, and all of it can be used.
 pub fn Ring.new(capacity: Size) -> Ring {
@@ -272,6 +287,38 @@ pub fn Ring.find(self, pattern: [u8], offset: Size = 0) -> Size? {
   size = @count - offset
   front = @storage[@position_after(@start, offset)..].first_items(size)
   offset + try searching.find(front, @storage[..size - front.size], pattern)
+}
+
+// Moves the bytes before the first `delimiter` to the start of `out`, and consumes the delimiter.
+//
+// A record has to fit in `out`, and in the ring along with its delimiter. A longer one is dropped
+// whole, which takes several calls if it's still arriving. Only a `:record` changes `out`.
+pub fn Ring.read_record(edit self, delimiter: [u8], edit out: [u8]) -> RecordAnswer {
+  claim never panics
+  claim terminates
+  claim never allocates
+  claim never frees
+
+  if delimiter.is_empty() or delimiter.size > @capacity() { return :bad_delimiter }
+
+  limit = min(out.size, @capacity() - delimiter.size)
+  if @find(delimiter) is some(length) {
+    if @is_dropping or length > limit {
+      @is_dropping = false
+      return :too_long(dropped: @discard(length + delimiter.size), has_ended: true)
+    }
+
+    @copy_out(@start, edit out[..length])
+    @discard(length + delimiter.size)
+    return :record(length: length)
+  }
+
+  // The newest bytes may be the start of a delimiter. Those before them are surely in the record.
+  known = @count - (delimiter.size - 1)
+  if known <= if @is_dropping { 0 } else { limit } { return :not_yet }
+
+  @is_dropping = true
+  :too_long(dropped: @discard(known), has_ended: false)
 }
 
 // Returns the position that's `offset` bytes past `position`. That's less than two laps from the

@@ -78,6 +78,84 @@ test "a ring with no capacity is both empty and full" {
   expect ring.peek(edit out) == 0 and ring.read(edit out) == 0 and ring.discard(1) == 0
 }
 
+test "a record is handed over once its whole delimiter is waiting, and may be empty" {
+  var ring = Ring.new(16), out = [u8('.'); 8]
+  expect ring.write("OK\r") == 3
+  expect ring.read_record("\r\n", edit out) == :not_yet
+  expect ring.write("\n\r\nAT") == 5
+  expect ring.read_record("\r\n", edit out) == :record(length: 2)
+  expect ring.read_record("\r\n", edit out) == :record(length: 0)
+  expect ring.read_record("\r\n", edit out) == :not_yet
+  expect out[..] == "OK......".bytes and ring.count == 2 and ring.read_position == 6
+}
+
+test "a record that's longer than the buffer is dropped with its delimiter" {
+  var ring = Ring.new(16), out = [u8('.'); 4]
+  expect ring.write("abcd\r\nabcde\r\nx\r\n") == 16
+  expect ring.read_record("\r\n", edit out) == :record(length: 4) and out[..] == "abcd".bytes
+  expect ring.read_record("\r\n", edit out) == :too_long(dropped: 7, has_ended: true)
+  expect ring.read_record("\r\n", edit out) == :record(length: 1)
+  expect ring.read_record("\r\n", edit out) == :not_yet
+  expect out[..] == "xbcd".bytes and ring.count == 0 and ring.read_position == 0
+}
+
+test "a record that fills the ring is dropped, apart from what may start its delimiter" {
+  var ring = Ring.new(8), out = [u8('.'); 100]
+  expect ring.write("abcdefg\r") == 8
+  expect ring.read_record("\r\n", edit out) == :too_long(dropped: 7, has_ended: false)
+  expect ring.read_record("\r\n", edit out) == :not_yet and ring.count == 1
+  expect ring.write("\nhi\r\n") == 5
+  expect ring.read_record("\r\n", edit out) == :too_long(dropped: 2, has_ended: true)
+  expect ring.read_record("\r\n", edit out) == :record(length: 2) and out[..3] == "hi.".bytes
+  expect ring.read_record("\r\n", edit out) == :not_yet and ring.read_position == 5
+}
+
+test "a plain read sees the rest of an overlong record, and doesn't stop the dropping" {
+  var ring = Ring.new(16), out = [u8('.'); 3], byte = [u8('.')]
+  expect ring.write("abc") == 3 and ring.read_record("\n", edit out) == :not_yet
+  expect ring.write("d") == 1
+  expect ring.read_record("\n", edit out) == :too_long(dropped: 4, has_ended: false)
+  expect ring.write("ef\nok\n") == 6
+  expect ring.read(edit byte) == 1 and byte[0] == 'e'
+  expect ring.read_record("\n", edit out) == :too_long(dropped: 2, has_ended: true)
+  expect ring.read_record("\n", edit out) == :record(length: 2) and out[..] == "ok.".bytes
+}
+
+test "a record may end with the start of its delimiter, however it's written" {
+  var ring = Ring.new(8), out = [u8('.'); 2]
+  size = each(1, 5)
+  var answers = List<RecordAnswer>()
+  for burst in "xaaab".bytes.chunks(size) {
+    expect ring.write(burst) == size
+    answers.push(ring.read_record("aab", edit out))
+  }
+
+  expect answers.pop() == :record(length: 2) and out[..] == "xa".bytes
+  expect answers.all(answer => answer == :not_yet)
+}
+
+test "a delimiter that's empty or longer than the capacity is bad" {
+  var ring = Ring.new(2), out = [u8('.'); 4]
+  expect ring.write("\r\n") == 2
+  expect ring.read_record(each("", "END"), edit out) == :bad_delimiter and ring.count == 2
+  expect ring.read_record("\r\n", edit out) == :record(length: 0) and out[..] == "....".bytes
+
+  var no_room = Ring.new(0)
+  expect no_room.read_record("\n", edit out) == :bad_delimiter
+}
+
+test "the dropping outlasts a longer buffer, a bad delimiter and a discard of its delimiter" {
+  var ring = Ring.new(16), out = [u8('.'); 8]
+  expect ring.write("abc") == 3
+  expect ring.read_record("\n", edit out[..2]) == :too_long(dropped: 3, has_ended: false)
+  expect ring.read_record("", edit out) == :bad_delimiter
+  expect ring.write("d") == 1
+  expect ring.read_record("\n", edit out) == :too_long(dropped: 1, has_ended: false)
+  expect ring.write("\n") == 1 and ring.discard(1) == 1 and ring.write("e;") == 2
+  expect ring.read_record(";", edit out) == :too_long(dropped: 2, has_ended: true)
+  expect out[..] == "........".bytes
+}
+
 test "the bytes that were read or discarded are the first that were accepted" {
   var ring = Ring.new(5)
   traffic = proved.make_calls(edit ring, [
@@ -165,7 +243,16 @@ fn Pair.find(self, pattern: [u8], offset: Size) {
   expect found == expected
 }
 
+fn Pair.read_record(edit self, delimiter: [u8], length: Size) {
+  var out = @rng.bytes(length), plain_out = copy out
+  (answer, expected) =
+    proved.read_record_from_both(edit @ring, edit @plain, delimiter, edit out, edit plain_out)
+  expect answer == expected and out == plain_out
+  @expect_alike()
+}
+
 fn Pair.expect_alike(edit self) {
+  expect @ring.is_dropping == @plain.is_dropping
   expect @ring.read_position == @plain.read_position and @ring.count == @plain.count
   @peek(@plain.count)
 }
@@ -212,6 +299,27 @@ test "in every state of a small ring, a find equals comparing one byte at a time
         pair = Pair.holding(capacity, start, waiting)
         for pattern in patterns {
           for offset in 0..=waiting.size + 1 { pair.find(pattern, offset) }
+        }
+      }
+    }
+  }
+}
+
+test "in every state of a small ring, reading a record equals doing it one byte at a time" {
+  delimiters = words_up_to(3)
+  for capacity in 0..=5 {
+    for start in 0..max(capacity, 1) {
+      for waiting in words_up_to(capacity) {
+        pair = Pair.holding(capacity, start, waiting)
+        for delimiter in delimiters {
+          for length in 0..=capacity {
+            // The first call may start the dropping, which the others then have to carry on.
+            var reader = copy pair
+            for _ in 0..3 {
+              reader.read_record(delimiter, length)
+              reader.write_bytes(waiting[waiting.size / 2..])
+            }
+          }
         }
       }
     }
@@ -296,11 +404,12 @@ test "random calls equal moving one byte at a time" (capacity: u16, longest: u16
   var pair = Pair.new(capacity), rng = random.new(seed)
   for _ in 0..40 {
     length = rng.between(0, longest >> rng.below(12))
-    match rng.below(6) {
+    match rng.below(7) {
       0 | 1 => pair.write(length)
       2 => pair.read(length)
       3 => pair.peek(length)
       4 => pair.peek_at(rng.between(0, pair.ring.count + 1), length)
+      5 => pair.read_record(rng.bytes(rng.below(3)), length)
       else => pair.discard(length)
     }
   }
@@ -339,4 +448,46 @@ test "it behaves like a list with a limit on its size" (capacity: u8, steps: Lis
     expect ring.count == model.size and ring.free_space() == capacity - model.size
     expect ring.is_empty() == model.is_empty() and ring.is_full() == (model.size == capacity)
   }
+}
+
+// The model splits the whole stream at once, and knows nothing of rings, bursts or dropping.
+test "the records are the same however the stream is cut, and wherever it wraps" (seed: u32) {
+  var rng = random.new(seed)
+  letters = rng.between(2, 5)
+  delimiter = List.filled_by(rng.between(1, 4), _ => u8('a' + rng.below(letters)))
+  stream = List.filled_by(600, _ => u8('a' + rng.below(letters)))
+  var ring = Ring.new(delimiter.size + rng.below(1 << rng.below(9)))
+  var out = List.filled(rng.below(1 << rng.below(9)), u8(0))
+
+  var expected = List<List<u8>>(), overlong = 0, rest = stream[..]
+  while rest.cut_bytes(delimiter) is (record, some(after)) {
+    fits = record.size <= out.size and record.size + delimiter.size <= ring.capacity()
+    if fits { expected.push(copy record) } else { overlong += 1 }
+    rest = after
+  }
+
+  var records = List<List<u8>>(), ended = 0, sent = 0, reported = 0
+  longest_burst = 1 << rng.below(9)
+  while sent < stream.size {
+    accepted = ring.write(stream[sent..].first_items(rng.between(1, longest_burst)))
+    expect accepted > 0
+    sent += accepted
+    loop {
+      match ring.read_record(delimiter, edit out) {
+        :record(length) => {
+          records.push(copy out[..length])
+          reported += length + delimiter.size
+        }
+        :too_long(dropped, has_ended) => {
+          reported += dropped
+          ended += Int(has_ended)
+        }
+        :not_yet | :bad_delimiter => break
+      }
+    }
+
+    expect reported + ring.count == sent
+  }
+
+  expect records == expected and ended == overlong
 }
