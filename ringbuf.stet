@@ -275,7 +275,7 @@ pub inline fn Ring.discard(edit self, length: Size) -> ignorable Size {
 
 // Returns the offset of the first match of `pattern` that starts at `offset` or later. Both count
 // from the oldest byte. A match lies wholly in the waiting bytes, and an empty pattern has none.
-pub fn Ring.find(self, pattern: [u8], offset: Size = 0) -> Size? {
+pub inline fn Ring.find(self, pattern: [u8], offset: Size = 0) -> Size? {
   claim copying.slices_copied() == 0
   claim never panics
   claim terminates
@@ -284,16 +284,16 @@ pub fn Ring.find(self, pattern: [u8], offset: Size = 0) -> Size? {
 
   if pattern.is_empty() or pattern.size > @count - offset { return none }
 
-  size = @count - offset
-  front = @storage[@position_after(@start, offset)..].first_items(size)
-  offset + try searching.find(front, @storage[..size - front.size], pattern)
+  // `read_record` passes a constant 0, and so doesn't wait for the arithmetic.
+  position = if offset == 0 { @start } else { @position_after(@start, offset) }
+  offset + try searching.find(@storage[position..], @storage, @count - offset, pattern)
 }
 
 // Moves the bytes before the first `delimiter` to the start of `out`, and consumes the delimiter.
 //
 // A record has to fit in `out`, and in the ring along with its delimiter. A longer one is dropped
 // whole, which takes several calls if it's still arriving. Only a `:record` changes `out`.
-pub fn Ring.read_record(edit self, delimiter: [u8], edit out: [u8]) -> RecordAnswer {
+pub inline fn Ring.read_record(edit self, delimiter: [u8], edit out: [u8]) -> RecordAnswer {
   claim never panics
   claim terminates
   claim never allocates
@@ -308,8 +308,8 @@ pub fn Ring.read_record(edit self, delimiter: [u8], edit out: [u8]) -> RecordAns
       return :too_long(dropped: @discard(length + delimiter.size), has_ended: true)
     }
 
-    @copy_out(@start, edit out[..length])
-    @discard(length + delimiter.size)
+    _ = @read(edit out[..length])
+    @discard(delimiter.size)
     return :record(length: length)
   }
 

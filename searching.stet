@@ -1,21 +1,65 @@
 // Searches bytes that lie on both sides of a ring's wrap, without copying them together.
 
+import hint
+import masks
+import ./copying { row_size }
+
 must not panic
 
-// Returns where `pattern` first appears in `front` followed by `back`.
-pub fn find(front: [u8], back: [u8], pattern: [u8]) -> Size? {
-  require pattern.size > 0
+// Returns where `pattern` first appears in the first `size` bytes of `front` followed by `back`.
+// The bytes after those may be loaded, but never change the answer.
+pub inline fn find(front: [u8], back: [u8], size: Size, pattern: [u8]) -> Size? {
+  require pattern.size > 0, size <= front.size + back.size
 
-  if front.find_bytes(pattern) is some(at) { return at }
-  if find_across(front, back, pattern) is some(at) { return at }
-  front.size + try back.find_bytes(pattern)
+  if find_in_piece(front, min(size, front.size), pattern) is some(at) { return at }
+  if size <= front.size { return none }
+  find_past_wrap(front, back, size - front.size, pattern)
+}
+
+// Returns the first match that ends in the first `size` bytes of `back`.
+fn find_past_wrap(front: [u8], back: [u8], size: Size, pattern: [u8]) -> Size? {
+  require pattern.size > 0, size <= back.size
+
+  hint.no_inline()
+  if find_across(front, back[..size], pattern) is some(at) { return at }
+  front.size + try find_in_piece(back, size, pattern)
+}
+
+// Does the job of `piece[..size].find_bytes(pattern)`, but sooner. It can test whole rows even when
+// only a few bytes are waiting, so it has no branches on their number to mispredict.
+simd fn find_in_piece(piece: [u8], size: Size, pattern: [u8]) -> Size? {
+  require pattern.size > 0, size <= piece.size
+
+  // Pass over each place where the pattern's first or last byte doesn't match.
+  last = pattern.size - 1
+  (first_byte, last_byte) = (pattern[0], pattern[last])
+  var at: Size = 0
+  while at + last < min(size, piece.size - row_size + 1) {
+    (firsts, lasts) = (piece[at..][..row_size], piece[at + last..][..row_size])
+    candidates = masks.bitmask_x64(k => (firsts[k] == first_byte) & (lasts[k] == last_byte))
+    if candidates != 0 {
+      at += masks.first_set_bit(candidates)
+      if pattern.size <= 2 and at + last < size { return at }
+      break
+    }
+
+    at += row_size
+  }
+
+  if at + last >= size { return none }
+  at + try piece[at..size].find_bytes(pattern)
 }
 
 // Returns the first match that starts in `front` and ends in `back`.
 fn find_across(front: [u8], back: [u8], pattern: [u8]) -> Size? {
-  for at in max(front.size - pattern.size + 1, 0)..front.size {
+  require pattern.size > 0
+
+  var at = max(front.size - pattern.size + 1, 0)
+  while at < front.size {
+    at += front[at..].find_or_end(pattern[0])
     cut = front.size - at
-    if front[at..] == pattern[..cut] and back.starts_with(pattern[cut..]) { return at }
+    if cut > 0 and front[at..] == pattern[..cut] and back.starts_with(pattern[cut..]) { return at }
+    at += 1
   }
 
   none

@@ -34,7 +34,7 @@ fi
 
 # Nor would that version have run if an edit had stopped the compiler from making it.
 cd "$package"
-for name in fill_row copy_from_rows copy_long; do
+for name in fill_row copy_from_rows copy_long find_in_piece; do
   if ! stet asm "$name" test/mixed.stet | grep -q "AVX-512 copy"; then
     echo "$name has no version for AVX-512" >&2
     exit 1

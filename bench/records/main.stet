@@ -4,7 +4,7 @@ import random
 import ringbuf { Ring }
 import extra/timing
 
-const wire_size = 1 << 18
+const wire_size = 1 << 20
 
 data Load { delimiter: Text, max_record_size: Size, max_burst_size: Size, capacity: Size }
 
@@ -12,6 +12,7 @@ const boundary = "\r\n--boundary-7MA4YWxkTrZu0gW"
 
 const loads: List<Load> = [
   Load { delimiter: "\r\n", max_record_size: 80, max_burst_size: 1, capacity: 256 },
+  Load { delimiter: "\r\n", max_record_size: 40, max_burst_size: 16, capacity: 64 },
   Load { delimiter: "\r\n", max_record_size: 80, max_burst_size: 64, capacity: 256 },
   Load { delimiter: "\r\n", max_record_size: 80, max_burst_size: 64, capacity: 4096 },
   Load { delimiter: "\r\n", max_record_size: 8, max_burst_size: 4096, capacity: 4096 },
