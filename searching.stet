@@ -57,10 +57,41 @@ fn find_across(front: [u8], back: [u8], pattern: [u8]) -> Size? {
   var at = max(front.size - pattern.size + 1, 0)
   while at < front.size {
     at += front[at..].find_or_end(pattern[0])
-    cut = front.size - at
-    if cut > 0 and front[at..] == pattern[..cut] and back.starts_with(pattern[cut..]) { return at }
-    at += 1
+    if at == front.size or at + pattern.size > front.size + back.size { return none }
+
+    tail = front[at..]
+    var matched = tail.common_prefix(pattern).size
+    if matched == tail.size { matched += back.common_prefix(pattern[matched..]).size }
+    if matched == pattern.size { return at }
+    at += shift_after_mismatch(tail, back, pattern, matched)
   }
 
   none
+}
+
+// The bytes start with only the first `matched` of the pattern. Returns how far on the next match
+// could be. Always moving on by 1 would be right too, but then a pattern of a megabyte that nearly
+// repeats, such as "aaa…aba…aaa", could take minutes.
+fn shift_after_mismatch(front: [u8], back: [u8], pattern: [u8], matched: Size) -> Size {
+  require 0 < matched < pattern.size <= front.size + back.size
+
+  // A match that starts in the first half of those bytes would repeat that half.
+  half = matched.ceil_div(2)
+  gap = pattern[1..matched].find_bytes(pattern[..half]) else return matched - half + 1
+
+  // So they repeat, up to `end`. A match has to stop repeating where the pattern does.
+  period = gap + 1
+  var end = period
+  while end < front.size + back.size
+      and byte_at(front, back, end) == byte_at(front, back, end - period) {
+    end += 1
+  }
+
+  if end > matched { end - matched } else { end - period + 1 }
+}
+
+fn byte_at(front: [u8], back: [u8], at: Size) -> u8 {
+  require at < front.size + back.size
+
+  if at < front.size { front[at] } else { back[at - front.size] }
 }
