@@ -119,6 +119,14 @@ pub fn PlainRing.discard(edit self, length: Size) -> Size {
 }
 
 pub fn PlainRing.find(self, pattern: [u8], offset: Size) -> Size? {
+  claim if result is some(at) {
+    pattern.size > 0 and at >= offset and appears_at(@contents(), pattern, at)
+  }
+
+  claim every at in offset..(result else @count) {
+    pattern.size == 0 or not appears_at(@contents(), pattern, at)
+  }
+
   claim never panics
   claim terminates
 
@@ -131,7 +139,14 @@ pub fn PlainRing.find(self, pattern: [u8], offset: Size) -> Size? {
 }
 
 fn PlainRing.has_at(self, pattern: [u8], offset: Size) -> Bool {
+  require pattern.size > 0
+  claim result == appears_at(@contents(), pattern, offset)
+
   for i, byte in pattern {
+    invariant every k in 0..i {
+      offset + k < @count and @contents()[offset + k] == pattern[k]
+    }
+
     if offset + i >= @count { return false }
     if @storage[(@read_position + offset + i) % @storage.size] != byte { return false }
   }

@@ -130,6 +130,7 @@ pub fn discard_from_both(edit ring: Ring, edit plain: PlainRing, length: Size) -
 }
 
 pub fn find_in_both(ring: Ring, plain: PlainRing, pattern: [u8], offset: Size) -> (Size?, Size?) {
+  claim if are_alike(ring, plain) { result.0 == result.1 }
   claim Ring.find(_, pattern, offset) called and PlainRing.find(_, pattern, offset) called
   claim never panics
 

@@ -276,6 +276,12 @@ pub inline fn Ring.discard(edit self, length: Size) -> ignorable Size {
 // Returns the offset of the first match of `pattern` that starts at `offset` or later. Both count
 // from the oldest byte. A match lies wholly in the waiting bytes, and an empty pattern has none.
 pub inline fn Ring.find(self, pattern: [u8], offset: Size = 0) -> Size? {
+  claim if pattern.is_empty() {
+    result is none
+  } else {
+    searching.is_first_match(result, @contents(), pattern, offset)
+  }
+
   claim copying.slices_copied() == 0
   claim never panics
   claim terminates
@@ -286,6 +292,12 @@ pub inline fn Ring.find(self, pattern: [u8], offset: Size = 0) -> Size? {
 
   // `read_record` passes a constant 0, and so doesn't wait for the arithmetic.
   position = if offset == 0 { @start } else { @position_after(@start, offset) }
+  proof searching.matches_in_rest(
+    @contents(),
+    offset,
+    (@storage[position..] + @storage)[..@count - offset],
+    pattern,
+  )
   offset + try searching.find(@storage[position..], @storage, @count - offset, pattern)
 }
 

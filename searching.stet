@@ -6,10 +6,25 @@ import ./copying { row_size }
 
 must not panic
 
+// Whether `answer` is where the pattern first appears at `from` or later, or none if it doesn't.
+pub spec fn is_first_match(answer: Size?, bytes: [u8], pattern: [u8], from: Int) -> Bool {
+  match answer {
+    some(at) =>
+      at >= from and appears_at(bytes, pattern, at) and is_absent(bytes, pattern, from, at)
+    none => is_absent(bytes, pattern, from, bytes.size)
+  }
+}
+
+// Whether no match starts in `from..to`.
+pub spec fn is_absent(bytes: [u8], pattern: [u8], from: Int, to: Int) -> Bool {
+  every at in from..to { not appears_at(bytes, pattern, at) }
+}
+
 // Returns where `pattern` first appears in the first `size` bytes of `front` followed by `back`.
 // The bytes after those may be loaded, but never change the answer.
 pub inline fn find(front: [u8], back: [u8], size: Size, pattern: [u8]) -> Size? {
   require pattern.size > 0, size <= front.size + back.size
+  claim is_first_match(result, (front + back)[..size], pattern, 0)
 
   if find_in_piece(front, min(size, front.size), pattern) is some(at) { return at }
   if size <= front.size { return none }
@@ -19,6 +34,7 @@ pub inline fn find(front: [u8], back: [u8], size: Size, pattern: [u8]) -> Size? 
 // Returns the first match that ends in the first `size` bytes of `back`.
 fn find_past_wrap(front: [u8], back: [u8], size: Size, pattern: [u8]) -> Size? {
   require pattern.size > 0, size <= back.size
+  claim is_first_match(result, front + back[..size], pattern, max(front.size - pattern.size + 1, 0))
 
   hint.no_inline()
   if find_across(front, back[..size], pattern) is some(at) { return at }
@@ -29,12 +45,15 @@ fn find_past_wrap(front: [u8], back: [u8], size: Size, pattern: [u8]) -> Size? {
 // only a few bytes are waiting, so it has no branches on their number to mispredict.
 simd fn find_in_piece(piece: [u8], size: Size, pattern: [u8]) -> Size? {
   require pattern.size > 0, size <= piece.size
+  claim is_first_match(result, piece[..size], pattern, 0)
 
   // Pass over each place where the pattern's first or last byte doesn't match.
   last = pattern.size - 1
   (first_byte, last_byte) = (pattern[0], pattern[last])
   var at: Size = 0
   while at + last < min(size, piece.size - row_size + 1) {
+    invariant is_absent(piece[..size], pattern, 0, at)
+
     (firsts, lasts) = (piece[at..][..row_size], piece[at + last..][..row_size])
     candidates = masks.bitmask_x64(k => (firsts[k] == first_byte) & (lasts[k] == last_byte))
     if candidates != 0 {
@@ -54,8 +73,16 @@ simd fn find_in_piece(piece: [u8], size: Size, pattern: [u8]) -> Size? {
 fn find_across(front: [u8], back: [u8], pattern: [u8]) -> Size? {
   require pattern.size > 0
 
+  spec first = max(front.size - pattern.size + 1, 0)
+
+  claim if result is not none { is_first_match(result, front + back, pattern, first) }
+  claim if result is none { is_absent(front + back, pattern, first, front.size) }
+
   var at = max(front.size - pattern.size + 1, 0)
   while at < front.size {
+    invariant at >= first and is_absent(front + back, pattern, first, at)
+    decreases front.size - at
+
     at += front[at..].find_or_end(pattern[0])
     if at == front.size or at + pattern.size > front.size + back.size { return none }
 
@@ -63,6 +90,8 @@ fn find_across(front: [u8], back: [u8], pattern: [u8]) -> Size? {
     var matched = tail.common_prefix(pattern).size
     if matched == tail.size { matched += back.common_prefix(pattern[matched..]).size }
     if matched == pattern.size { return at }
+
+    proof matches_in_rest(front + back, at, tail + back, pattern)
     at += shift_after_mismatch(tail, back, pattern, matched)
   }
 
@@ -74,9 +103,17 @@ fn find_across(front: [u8], back: [u8], pattern: [u8]) -> Size? {
 // repeats, such as "aaa…aba…aaa", could take minutes.
 fn shift_after_mismatch(front: [u8], back: [u8], pattern: [u8], matched: Size) -> Size {
   require 0 < matched < pattern.size <= front.size + back.size
+  proved require every i in 0..matched { (front + back)[i] == pattern[i] }
+  proved require (front + back)[matched] != pattern[matched]
+  claim result > 0 and is_absent(front + back, pattern, 0, result)
 
   // A match that starts in the first half of those bytes would repeat that half.
   half = matched.ceil_div(2)
+  spec bytes = front + back
+  prove every at in 1..matched - half + 1 {
+    if appears_at(bytes, pattern, at) { appears_at(pattern[1..matched], pattern[..half], at - 1) }
+  }
+
   gap = pattern[1..matched].find_bytes(pattern[..half]) else return matched - half + 1
 
   // So they repeat, up to `end`. A match has to stop repeating where the pattern does.
@@ -84,14 +121,40 @@ fn shift_after_mismatch(front: [u8], back: [u8], pattern: [u8], matched: Size) -
   var end = period
   while end < front.size + back.size
       and byte_at(front, back, end) == byte_at(front, back, end - period) {
+    invariant every i in period..end { (front + back)[i] == (front + back)[i - period] }
+
     end += 1
   }
 
-  if end > matched { end - matched } else { end - period + 1 }
+  if end > matched {
+    prove every at in 0..end - matched { not appears_at(bytes, pattern, at) } by {
+      prove bytes[at + matched] == bytes[at + matched - period]
+      prove pattern[matched] != pattern[matched - period]
+    }
+
+    return end - matched
+  }
+
+  prove every at in 1..end - period + 1 { not appears_at(bytes, pattern, at) } by {
+    prove bytes[end] != bytes[end - period]
+    prove pattern[end - at] == pattern[end - at - period]
+  }
+
+  end - period + 1
 }
 
 fn byte_at(front: [u8], back: [u8], at: Size) -> u8 {
   require at < front.size + back.size
+  claim result == (front + back)[at]
 
   if at < front.size { front[at] } else { back[at - front.size] }
+}
+
+// A match in `rest`, which is the bytes from `from` on, is one in the whole, and the other way
+// round.
+pub proof fn matches_in_rest(bytes: [u8], from: Int, rest: [u8], pattern: [u8]) {
+  require 0 <= from <= bytes.size, rest == bytes[from..]
+  claim every at in from..bytes.size {
+    appears_at(bytes, pattern, at) == appears_at(rest, pattern, at - from)
+  }
 }
