@@ -55,6 +55,7 @@ spec fn are_alike(ring: Ring, plain: PlainRing) -> Bool {
     and ring.read_position == plain.read_position
     and ring.count == plain.count
     and ring.contents() == plain.contents()
+    and ring.is_dropping_a_record() == plain.is_dropping
 }
 
 pub fn make_both(capacity: Size) -> (Ring, PlainRing) {
@@ -144,6 +145,10 @@ pub fn read_record_from_both(
   edit out: [u8],
   edit plain_out: [u8],
 ) -> (RecordAnswer, RecordAnswer) {
+  claim if are_alike(old ring, old plain) and old out == old plain_out {
+    result.0 == result.1 and out == plain_out and are_alike(ring, plain)
+  }
+
   claim Ring.read_record(_, delimiter, _) called and PlainRing.read_record(_, delimiter, _) called
   claim never panics
 

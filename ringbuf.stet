@@ -37,6 +37,7 @@ pub type Ring {
     start < storage.size or start == 0,
     read_position < storage.size or read_position == 0
   claim every pub method { @capacity() == (old self).capacity() }
+  claim every pub method except [read_record] { @is_dropping == old @is_dropping }
 
 // What `read_record` did.
 pub type RecordAnswer =
@@ -52,7 +53,7 @@ pub type RecordAnswer =
 // Makes an empty ring. The capacity needn't be a power of two, and all of it can be used.
 pub fn Ring.new(capacity: Size) -> Ring {
   claim result.capacity() == capacity and result.contents().size == 0
-  claim result.read_position == 0
+  claim result.read_position == 0 and not result.is_dropping_a_record()
 
   Ring { storage: List.filled(capacity, u8(0)), start: 0, read_position: 0, count: 0 }
 }
@@ -306,6 +307,45 @@ pub inline fn Ring.find(self, pattern: [u8], offset: Size = 0) -> Size? {
 // A record has to fit in `out`, and in the ring along with its delimiter. A longer one is dropped
 // whole, which takes several calls if it's still arriving. Only a `:record` changes `out`.
 pub inline fn Ring.read_record(edit self, delimiter: [u8], edit out: [u8]) -> RecordAnswer {
+  spec waiting = (old self).contents()
+  spec max_length = min(old out.size, old @capacity() - delimiter.size)
+  spec is_bad = delimiter.size == 0 or delimiter.size > old @capacity()
+  spec is_overlong = old @is_dropping or waiting.size >= max_length + delimiter.size
+
+  // Which answer it gives.
+  claim if is_bad {
+    result is :bad_delimiter
+  } else if waiting.find_bytes(delimiter) is some(at) {
+    if at <= max_length and not old @is_dropping {
+      result is :record(length) and length == at
+    } else {
+      result is :too_long(dropped, true) and dropped == at + delimiter.size
+    }
+  } else if is_overlong and waiting.size >= delimiter.size {
+    result is :too_long(dropped, false) and dropped == waiting.size - (delimiter.size - 1)
+  } else {
+    result is :not_yet
+  }
+
+  // What each answer means. Every byte that's consumed is reported.
+  claim match result {
+    :record(length) => @contents() == waiting[length + delimiter.size..]
+      and not @is_dropping
+      and out == waiting[..length] + (old out)[length..]
+    :too_long(dropped, has_ended) =>
+      @contents() == waiting[dropped..] and @is_dropping != has_ended and out == old out
+    :not_yet | :bad_delimiter => identical(self, old self) and out == old out
+  }
+
+  // The link can't stall: either there's room, or the call made some.
+  claim if result is not :bad_delimiter { not @is_full() }
+  claim @read_position == (old @read_position + old @count - @count) % max(@capacity(), 1)
+  claim @storage == old @storage
+  claim copying.slices_copied() <= if result is :record(_) { 2 } else { 0 }
+  claim if result is :record(length) {
+    copying.were_copied_as_slices(out[..length], @capacity() - old @start)
+  }
+
   claim never panics
   claim terminates
   claim never allocates
@@ -348,3 +388,6 @@ pub spec fn Ring.contents(self) -> [u8] {
 
   (@storage[@start..] + @storage[..@start])[..@count]
 }
+
+// Whether an overlong record has been partly dropped, and hasn't ended. Only claims can call this.
+pub spec fn Ring.is_dropping_a_record(self) -> Bool { @is_dropping }
