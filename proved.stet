@@ -1,6 +1,7 @@
 // Laws about several calls. This file is only here for its proofs, and users can't import it.
 import ./plain { PlainRing }
 import ./ringbuf { RecordAnswer, Ring }
+import ./searching
 
 pub type Call = write(List<u8>) | read(Size) | peek(Size) | discard(Size)
 
@@ -42,6 +43,151 @@ pub fn make_calls(edit ring: Ring, calls: [Call]) -> Traffic {
   }
 
   Traffic { accepted, consumed }
+}
+
+// The records in a whole stream, without any that are overlong. This knows nothing of rings, or of
+// how the bytes arrive.
+spec fn records_in(stream: [u8], delimiter: [u8], limit: Int, drops_first: Bool) -> [[u8]] {
+  require delimiter.size > 0
+  decreases stream.size
+
+  length = stream.find_bytes(delimiter) else return []
+  later = records_in(stream[length + delimiter.size..], delimiter, limit, false)
+  if drops_first or length > limit { later } else { [stream[..length]] + later }
+}
+
+// The records that the ring has yet to hand over, if it's sent the `unsent` bytes.
+spec fn records_due(ring: Ring, unsent: [u8], delimiter: [u8], buffer_size: Int) -> [[u8]] {
+  require delimiter.size > 0
+
+  limit = min(buffer_size, ring.capacity() - delimiter.size)
+  records_in(ring.contents() + unsent, delimiter, limit, ring.is_dropping_a_record())
+}
+
+pub type LinkCall = write(Size) | read_record
+
+// However a stream is cut into writes, whenever records are read, and wherever the ring wraps, the
+// records are those of the whole stream. After the given calls it sends the rest, and since that
+// always ends, the link can't stall.
+pub fn run_link(
+  edit ring: Ring,
+  stream: [u8],
+  calls: [LinkCall],
+  delimiter: [u8],
+  edit out: [u8],
+) -> List<List<u8>> {
+  require 0 < delimiter.size <= ring.capacity()
+
+  spec due = records_due(old ring, stream, delimiter, old out.size)
+
+  claim result == due
+  claim terminates
+
+  var records = List<List<u8>>(), sent: Size = 0
+  for call in calls {
+    invariant sent <= stream.size and ring.capacity() == (old ring).capacity()
+    invariant records + records_due(ring, stream[sent..], delimiter, out.size) == due
+
+    match call {
+      :write(length) => sent += send(edit ring, stream[sent..], length)
+      :read_record => _ = take_record(edit ring, stream[sent..], delimiter, edit out, edit records)
+    }
+  }
+
+  loop {
+    invariant sent <= stream.size and ring.capacity() == (old ring).capacity()
+    invariant records + records_due(ring, stream[sent..], delimiter, out.size) == due
+    decreases 2 * (stream.size - sent) + ring.contents().size
+
+    if take_record(edit ring, stream[sent..], delimiter, edit out, edit records) is :not_yet {
+      if sent == stream.size { return records }
+      sent += send(edit ring, stream[sent..], stream.size)
+    }
+  }
+}
+
+fn send(edit ring: Ring, unsent: [u8], length: Size) -> Size {
+  claim result == min(min(length, unsent.size), (old ring).free_space())
+  claim ring.contents() + unsent[result..] == (old ring).contents() + unsent
+
+  ring.write(unsent.first_items(length))
+}
+
+fn take_record(
+  edit ring: Ring,
+  unsent: [u8],
+  delimiter: [u8],
+  edit out: [u8],
+  edit records: List<List<u8>>,
+) -> RecordAnswer {
+  require 0 < delimiter.size <= ring.capacity()
+  claim records + records_due(ring, unsent, delimiter, out.size)
+    == old records + records_due(old ring, unsent, delimiter, out.size)
+  claim if result is :not_yet {
+    ring.count == (old ring).count
+      and not ring.is_full()
+      and records_due(ring, [], delimiter, out.size).size == 0
+  } else {
+    ring.count < (old ring).count
+  }
+
+  claim ring.capacity() == (old ring).capacity()
+
+  spec waiting = ring.contents()
+  spec limit = min(out.size, ring.capacity() - delimiter.size)
+  spec was_dropping = ring.is_dropping_a_record()
+  answer = ring.read_record(delimiter, edit out)
+  match answer {
+    :record(length) => {
+      records.push(copy out[..length])
+      proof match_stays_first(waiting, unsent, delimiter)
+      prove ring.contents() + unsent == (waiting + unsent)[length + delimiter.size..]
+    }
+    :too_long(dropped, has_ended) => {
+      prove ring.contents() + unsent == (waiting + unsent)[dropped..]
+      proof match_stays_first(waiting, unsent, delimiter)
+      proof if not has_ended {
+        dropping_loses_no_record(waiting + unsent, dropped, delimiter, limit, was_dropping)
+      }
+    }
+    :not_yet | :bad_delimiter => {}
+  }
+
+  answer
+}
+
+// Bytes that arrive later can't add a match that lies wholly in the earlier ones.
+proof fn match_stays_first(waiting: [u8], unsent: [u8], delimiter: [u8]) {
+  require delimiter.size > 0
+  claim every at in 0..waiting.size - delimiter.size + 1 {
+    appears_at(waiting + unsent, delimiter, at) == appears_at(waiting, delimiter, at)
+  }
+
+  claim if waiting.find_bytes(delimiter) is some(at) {
+    (waiting + unsent).find_bytes(delimiter) == at
+  }
+}
+
+proof fn dropping_loses_no_record(
+  stream: [u8],
+  dropped: Int,
+  delimiter: [u8],
+  limit: Int,
+  was_dropping: Bool,
+) {
+  require delimiter.size > 0, 0 <= dropped <= stream.size, was_dropping or dropped > limit
+  require every at in 0..dropped { not appears_at(stream, delimiter, at) }
+  claim records_in(stream[dropped..], delimiter, limit, true)
+    == records_in(stream, delimiter, limit, was_dropping)
+
+  searching.matches_in_rest(stream, dropped, stream[dropped..], delimiter)
+  if stream[dropped..].find_bytes(delimiter) is some(at) {
+    prove appears_at(stream, delimiter, dropped + at)
+    prove stream.find_bytes(delimiter) == dropped + at
+    prove stream[dropped..][at + delimiter.size..] == stream[dropped + at + delimiter.size..]
+  } else {
+    prove stream.find_bytes(delimiter) is none
+  }
 }
 
 // The laws below say that the two rings start alike, and that the same call on both gives the same

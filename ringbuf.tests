@@ -172,6 +172,14 @@ test "the bytes that were read or discarded are the first that were accepted" {
   expect ring.count == 2 and ring.read_position == 2
 }
 
+test "a link hands over the records that fit, whenever they're read" {
+  var ring = Ring.new(8), out = [u8(0); 4]
+  calls: List<proved.LinkCall> = each([], [:write(3), :write(8), :read_record, :write(1)])
+  records =
+    proved.run_link(edit ring, "ab\r\nmuch too long\r\n\r\nabcd\r\nx", calls, "\r\n", edit out)
+  expect records.map(record => record.utf8_lossy()) == ["ab", "", "abcd"] and ring.count == 1
+}
+
 // A ring and a plain one. Each method makes the same call on both, and expects the same outcome.
 type Pair { ring: Ring, plain: PlainRing, rng: random.Rng }
 
