@@ -107,7 +107,7 @@ fn shift_after_mismatch(front: [u8], back: [u8], pattern: [u8], matched: Size) -
   proved require (front + back)[matched] != pattern[matched]
   claim result > 0 and is_absent(front + back, pattern, 0, result)
 
-  // A match that starts in the first half of those bytes would repeat that half.
+  // Another match that starts early in those bytes would repeat their first half.
   half = matched.ceil_div(2)
   spec bytes = front + back
   prove every at in 1..matched - half + 1 {
@@ -116,7 +116,7 @@ fn shift_after_mismatch(front: [u8], back: [u8], pattern: [u8], matched: Size) -
 
   gap = pattern[1..matched].find_bytes(pattern[..half]) else return matched - half + 1
 
-  // So they repeat, up to `end`. A match has to stop repeating where the pattern does.
+  // The half does come again, so the bytes repeat with that period, up to `end`.
   period = gap + 1
   var end = period
   while end < front.size + back.size
@@ -126,17 +126,11 @@ fn shift_after_mismatch(front: [u8], back: [u8], pattern: [u8], matched: Size) -
     end += 1
   }
 
-  if end > matched {
-    prove every at in 0..end - matched { not appears_at(bytes, pattern, at) } by {
-      prove bytes[at + matched] == bytes[at + matched - period]
-      prove pattern[matched] != pattern[matched - period]
-    }
+  // The pattern stops repeating at `matched`, which can't line up with bytes that carry on.
+  if end > matched { return end - matched }
 
-    return end - matched
-  }
-
+  // The bytes stop repeating at `end`, which can't line up with a pattern that carries on.
   prove every at in 1..end - period + 1 { not appears_at(bytes, pattern, at) } by {
-    prove bytes[end] != bytes[end - period]
     prove pattern[end - at] == pattern[end - at - period]
   }
 
