@@ -408,6 +408,22 @@ test "a short call does little work on a large ring" {
   }
 }
 
+test "a find or a record does little work if its match comes early in a large ring" {
+  capacity = 1 << 22
+  var ring = Ring.new(capacity), out = [u8(0); 200]
+  delimiter = each("\r\n", "\r\nEND")
+  for start in [0, capacity / 2, capacity - 101, capacity - 1] {
+    ring.storage.fill(0)
+    for i, byte in delimiter.bytes { ring.storage[(start + 100 + i) % capacity] = byte }
+    for _ in 0..50_000 {
+      ring.start = start
+      ring.count = capacity
+      expect ring.find(delimiter, 1) == 100
+      expect ring.read_record(delimiter, edit out) == :record(length: 100)
+    }
+  }
+}
+
 test "random calls equal moving one byte at a time" (capacity: u16, longest: u16, seed: u32) {
   var pair = Pair.new(capacity), rng = random.new(seed)
   for _ in 0..40 {

@@ -1,5 +1,5 @@
 // Streams many laps through a large ring. Its requests go from one byte to more than the whole
-// ring, far beyond the sizes that the other tests reach.
+// ring, far beyond the sizes that the other tests reach. Then it reads the longest records.
 import ringbuf { Ring }
 
 const capacity = 16_000_057
@@ -10,6 +10,27 @@ const period = 251
 
 const write_sizes = [1, 33, 4096, capacity / 3, capacity + 1]
 const read_sizes = [capacity / 2, 7, 65_537, capacity + 1, 1, capacity / 7]
+
+// Reads a record of exactly the limit and then one a byte longer. The wrap cuts the first one's
+// delimiter, and the second one's doesn't fit. Returns whether every answer was right.
+fn check_longest_records(delimiter: [u8]) -> Bool {
+  limit = capacity - delimiter.size
+  record = List.filled(limit + 1, u8('a'))
+  var ring = Ring.new(capacity), out = List.filled(capacity, u8(0))
+
+  // A write would slide an empty ring back to the front, so the record goes in behind some padding.
+  padding = ring.write(out[..delimiter.size / 2])
+  early = ring.write(record[..limit])
+  ring.discard(padding)
+  if early != limit or ring.write(delimiter) != delimiter.size { return false }
+  if ring.read_record(delimiter, edit out) != :record(length: limit) { return false }
+  if out[..limit] != record[..limit] or out[limit] != 0 { return false }
+
+  if ring.write(record + delimiter) != capacity { return false }
+  ring.read_record(delimiter, edit out) == :too_long(dropped: limit + 1, has_ended: false)
+    and ring.write(delimiter.last_items(1)) == 1
+    and ring.read_record(delimiter, edit out) == :too_long(dropped: delimiter.size, has_ended: true)
+}
 
 fn main() -> u8 {
   pattern = List.filled_by(capacity + 1 + period, i => u8(i % period))
@@ -34,6 +55,14 @@ fn main() -> u8 {
 
     received += moved
     turn += 1
+  }
+
+  half = "a".repeat(capacity / 4)
+  for delimiter in ["\r\n", "{half}b{half}"] {
+    if not check_longest_records(delimiter) {
+      Log.line("the longest records went wrong, with a delimiter of {delimiter.size}")
+      return 1
+    }
   }
 
   Console.print("{received.with_commas()} bytes passed through unchanged")
