@@ -23,4 +23,4 @@ None.
 - An offset is a `Size`, from 0 to 2^56, as a discard's length is. It counts from the oldest waiting byte, and so does the offset that a find gives.
 - A record over the limit is dropped whole, even the part that's still to come. Only reading a record starts or stops that. So if a plain read or a discard takes that record's delimiter, the dropping goes on through the next one.
 - While a record is being dropped, each call looks for the delimiter that it's given, even if the dropping began with another. A bad delimiter doesn't stop the dropping.
-- Reading a record takes no more time than peeking at everything and searching the copy.
+- Reading records should be no slower than peeking at everything and searching the copy. README.md says under Speed where it falls short.

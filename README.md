@@ -21,7 +21,7 @@ fn main() {
 
 | Call | What it does |
 |-|-|
-| `Ring.new(capacity)` | Makes an empty ring, of any capacity that memory allows. This is the only call that allocates, except in JavaScript. |
+| `Ring.new(capacity)` | Makes an empty ring, of any capacity that memory allows. In a native build, this is the only call that allocates. |
 | `write(bytes)` | Adds as many of the bytes as fit. |
 | `read(edit out)` | Moves the oldest bytes to the start of `out`, until it's full or the ring is empty. |
 | `peek(edit out)` | Like `read`, but leaves the bytes in the ring. |
@@ -29,40 +29,103 @@ fn main() {
 | `discard(length)` | Drops the oldest `length` bytes, or all of them if fewer are waiting. |
 | `find(pattern, offset = 0)` | Gives the offset of the first match that starts at `offset` or later, or none. An empty pattern is never found. |
 | `read_record(delimiter, edit out)` | Moves the bytes before the first `delimiter` to the start of `out`, or drops a record that's too long. |
-| `count`, `read_position` | How many bytes are waiting, and how many have been read or discarded, modulo the capacity. |
+| `count`, `read_position` | How many bytes are waiting, and how many have been consumed, modulo the capacity. |
 | `capacity()`, `free_space()`, `is_empty()`, `is_full()` | Say how much room there is. |
-| `contents()` | The waiting bytes, oldest first, for use in your own claims only. |
+| `contents()`, `is_dropping_a_record()` | The waiting bytes, oldest first, and whether an overlong record has yet to end. They're for use in your own claims only. |
 
-`write`, `read`, `peek` and `discard` return how many bytes they handled, and never wait for more. A Ring is an ordinary value with no lock of its own, so pass it with `edit`, as a copy is a separate queue.
+`write`, `read`, `peek`, `peek_at` and `discard` return how many bytes they handled, and never wait for more. A Ring is an ordinary value with no lock of its own, so pass it with `edit`, as a copy is a separate queue.
 
 demo/main.stet parses messages that arrive in pieces. Run it with `stet run demo/main.stet`.
 
+## Delimited records
+If each message ends with a delimiter, call `read_record` after each write until it answers `:not_yet`:
+
+```stet
+import local/ringbuf { Ring }
+
+fn print_lines(edit ring: Ring) {
+  var line = [u8(0); 8]
+  loop {
+    match ring.read_record("\r\n", edit line) {
+      :record(length) => Console.print("line: {line[..length].utf8_lossy()}")
+      :too_long(dropped, has_ended) => Console.print("dropped {dropped}, ended: {has_ended}")
+      :not_yet => return
+      :bad_delimiter => panic("the ring is smaller than its delimiter")
+    }
+  }
+}
+
+fn main() {
+  var ring = Ring.new(16)
+  for burst in ["OK\r", "\nmuch too long for the ring\r\n", "READY\r\nT=21;"] {
+    var sent = 0
+    while sent < burst.size {
+      sent += ring.write(burst.bytes[sent..])
+      print_lines(edit ring)
+    }
+  }
+
+  // "T=21;" is still waiting. Look inside it without consuming anything.
+  equals = ring.find("=") else return
+  var value = [u8(0); 2]
+  copied = ring.peek_at(equals + 1, edit value)
+  Console.print("value: {value[..copied].utf8_lossy()}")
+}
+```
+
+That prints:
+
+```text
+line: OK
+dropped 11, ended: false
+dropped 15, ended: false
+dropped 2, ended: true
+line: READY
+value: 21
+```
+
+A record is the bytes before the first match of the delimiter, and may be empty. Its limit is the smaller of `out.size` and the capacity less the delimiter's length. It's known to be overlong once its delimiter is found past the limit, or once the count reaches the limit plus the delimiter's length without one. Each call deals with one record at most, and gives a `RecordAnswer`:
+
+| Answer | What happened |
+|-|-|
+| `:record(length)` | A record within the limit was copied to the start of `out`. It and its delimiter were consumed. |
+| `:too_long(dropped, has_ended)` | This many bytes of an overlong record were dropped, including its delimiter if it has ended. Until then, each later call drops more of it, whatever the buffer, and keeps one byte fewer than the delimiter has. |
+| `:not_yet` | There was nothing to hand over or drop, and nothing changed. The ring has room for another byte. |
+| `:bad_delimiter` | It's empty, or longer than the capacity. Nothing changed. |
+
+Plain reads, peeks and discards still see whatever is waiting, and neither start nor stop the dropping.
+
 ## What's proved
 For a ring of any capacity, in any state, and a request of any size:
-- A write, read, peek or discard gives the same result, contents, read position and count as it does on a plain ring that moves one byte at a time (plain.stet, compared in proved.stet).
+- A write, read, peek, discard, `peek_at`, `find` or `read_record` gives the same result, contents, read position and count as it does on a plain ring that moves one byte at a time (plain.stet, compared in proved.stet).
 - A write accepts exactly the smaller of the request and the free space, and puts those bytes behind the ones that are waiting.
-- A write, read or peek copies at most two slices, which carry all of the bytes that it handled. A write that slides the waiting bytes counts that as one of its two. A discard copies nothing, and only a write changes the storage.
+- A write, read, peek, `peek_at` or `read_record` copies at most two slices, which carry all of the bytes that it accepted or handed over. A write that slides the waiting bytes counts that as one of its two. A discard or a find copies nothing, and only a write changes the storage.
 - A write leaves the waiting bytes where they are in the storage, unless there are 4,096 or fewer, and a slide never copies more than that.
 - A read, peek or discard handles exactly the smaller of the request and the count, oldest bytes first. A read or a peek leaves the rest of `out` alone.
 - Over any series of writes, reads, peeks and discards, no byte is lost, repeated or reordered: the bytes that were read or discarded, followed by those still waiting, are exactly those that were accepted (proved.stet).
-- A read or a discard advances the read position by the bytes that it handled, modulo the capacity, and a write leaves it alone.
+- `peek_at` copies exactly the waiting bytes from its offset on, as many as fit, and leaves the rest of `out` alone.
+- `find` gives the first match that starts at its offset or later and lies wholly in the waiting bytes. It gives none only if there's no such match, or the pattern is empty.
+- `read_record` gives each answer exactly when the table above says. It consumes just the record and its delimiter, or just the bytes that it reports as dropped. Only `:record` changes `out`, and not past the record. No other call starts or stops the dropping.
+- Unless the delimiter is bad, the ring has room for another byte after `read_record`.
+- For one delimiter and buffer length, over any series of writes and `read_record` calls, the records are those that you'd get by splitting the whole stream and leaving out the overlong ones. A loop that writes and reads records always gets to the end of the stream (proved.stet).
+- A read, a discard or `read_record` advances the read position by the bytes that it consumed, modulo the capacity, and a write leaves it alone.
 - The count never exceeds the capacity, and no call changes the capacity.
 - `is_empty` is true exactly when no bytes are waiting, `is_full` exactly when they fill the capacity, and `free_space` is the capacity less those bytes.
-- Every call but `Ring.new` always returns, and never panics, allocates or frees.
+- Every call but `Ring.new` always returns, and never panics. In a native build it never allocates or frees.
 
 That holds for the source of both the AVX-512 design and its fallback. The proofs stop here:
 - A slice is one call of a copying function in copying.stet. Each is proved to copy the right bytes, but not to do it in few moves, and a short one may touch up to 128 bytes of the storage.
-- A needless extra copy that went around those functions wouldn't be counted. package.stet keeps `copy_from` and `copy_items` out of the other modules, but not a loop. That a short call makes no pass over a large ring is only tested.
-- Allocating and freeing are checked in this package's own native build. To check yours, put `claim never allocates` and `claim never frees` on the function that uses the ring. In JavaScript, reads and writes do allocate.
+- A needless extra copy that went around those functions wouldn't be counted. package.stet keeps `copy_from` and `copy_items` out of the other modules, but not a loop. That a short call makes no pass over a large ring is only tested, and so is that a search for a long pattern doesn't take quadratic time.
+- Allocating and freeing are checked in this package's own native build. To check yours, put `claim never allocates` and `claim never frees` on the function that uses the ring. In JavaScript the calls give the same answers, but do allocate.
 - Nothing under Speed has a claim.
 - The machine code that's built from this source is only tested.
 
 ## What's tested
-`stet test` compares the ring with a plain list and with the plain ring, and tries every state of rings of up to 6 bytes. It runs both the AVX-512 design and the fallback, but a lane at a time, and not on the processor's vectors.
+`stet test` compares the ring with a plain list and with the plain ring, and tries every state of rings of up to 6 bytes. For searches and records, it tries small rings with every mix of two letters, and cuts random streams into random bursts. It runs both the AVX-512 design and the fallback, but a lane at a time, and not on the processor's vectors.
 
 `stet test --scripts` also runs these:
-- test/large.stet streams over 100 MB through a ring of 16 MB, in a development build.
-- test/mixed.stet makes a million random calls, also in a development build. That only runs the fallback.
+- test/large.stet streams over 100 MB through a ring of 16 MB, in a development build. It also reads the longest records that fit there, with delimiters of 2 bytes and 8 MB.
+- test/mixed.stet makes a million random calls, and then finds, peeks at offsets and reads records in random streams, also in a development build. That only runs the fallback.
 - test/vectors.sh makes those calls on the processor's own vectors, with and without AVX-512. It does so in this package's build, and in the build and the release of another project that imports it. If it finds no AVX-512 on the machine, it still runs every build, and then reports itself as skipped.
 - test/portable.sh makes those calls as JavaScript and as Wasm, in a development build and a release of each.
 
@@ -74,9 +137,10 @@ stet build test/mixed.stet --no-avx512 -o tmp/mixed && tmp/mixed  # Without it.
 ```
 
 ## Speed
-Two things make it fast:
+Three things make it fast:
 - A short request is copied with few or no branches on its size, and a long one by whole cache lines (copying.stet).
 - While the consumer keeps up, a write that's long or near the end of the storage slides the few waiting bytes back to the front. So a large ring that takes long writes only touches its first few pages.
+- A search tests 64 places at a time, where the bytes lie in the storage (searching.stet).
 
 These times are from one noisy x86-64 machine. To repeat one, run `stet build bench/serial/main.stet -o tmp/bench && tmp/bench`.
 
@@ -101,3 +165,17 @@ bench/main.stet writes requests of one size and reads each straight back, beside
 | 256 | 13 GB/s | 35 times faster |
 | 4,096 | 22 GB/s | 70 times faster |
 | 65,536 | 14 GB/s | 40 times faster |
+
+bench/records times `read_record` against a parser that peeks at everything after each burst, and uses each record where it lies in that copy. These loads end their records with CR LF:
+
+| Longest record | Longest burst | Ring | With AVX-512 | Built with `--no-avx512` |
+|-:|-:|-:|-|-|
+| 80 | 1 | 256 | 1.5 times faster | 1.4 times faster |
+| 80 | 64 | 256 | The same | The same |
+| 80 | 64 | 4,096 | 1.1 times faster | The same |
+| 80 | 4,096 | 4,096 | 1.1 times faster | About 5% slower |
+| 2,000 | 64 | 4,096 | 1.5 times faster | 1.1 times faster |
+| 2,000 | 65,536 | 65,536 | 1.2 times faster | 1.1 times faster |
+| 8 | 4,096 | 4,096 | 1.7 times slower | 2.4 times slower |
+
+So it loses on a large backlog of tiny records, by 5 to 10 ns for each. That parser copies hundreds of them at once, and `read_record` has to copy each by itself. It can also lose while the waiting bytes wrap, if the delimiter is long and the data is full of its first byte, by up to about 15 ns for each byte of the delimiter.

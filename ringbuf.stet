@@ -21,8 +21,8 @@ const min_slide_ratio = 16
 
 // The waiting bytes are the `count` at `start` in the storage, wrapping around its end.
 //
-// `read_position` is how many bytes have been read or discarded, modulo the capacity. It's the same
-// as `start` until a write slides the waiting bytes back to the front of the storage.
+// `read_position` is how many bytes have been consumed, modulo the capacity. It's the same as
+// `start` until a write slides the waiting bytes back to the front of the storage.
 //
 // `is_dropping` says that `read_record` has dropped the start of an overlong record, and hasn't
 // met its delimiter yet.
