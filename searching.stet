@@ -1,6 +1,5 @@
 // Searches bytes that lie on both sides of a ring's wrap, without copying them together.
 
-import hint
 import masks
 import ./copying { row_size }
 
@@ -36,7 +35,6 @@ fn find_past_wrap(front: [u8], back: [u8], size: Size, pattern: [u8]) -> Size? {
   require pattern.size > 0, size <= back.size
   claim is_first_match(result, front + back[..size], pattern, max(front.size - pattern.size + 1, 0))
 
-  hint.no_inline()
   if find_across(front, back[..size], pattern) is some(at) { return at }
   front.size + try find_in_piece(back, size, pattern)
 }
