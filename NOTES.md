@@ -1,7 +1,8 @@
 # Notes
 
 ## Open questions
-None.
+- The stream may end partway through an overlong record, with a few of its bytes still waiting, such as the one that's kept in case it's the CR of a CR LF. The ticket has a closing read hand over any waiting bytes that are within the limit, but rule 7 forbids that. So they're dropped, and the answer is *too long*, ended. Is that what you want?
+- If all of that record has been dropped already, a closing read stops the dropping and says *not yet*, as the ticket has it when nothing is waiting. So that record is never reported as ended. Would you rather have *too long*, 0 dropped, ended, first?
 
 ## Rules that must always hold
 1. My bytes come out in the order they went in, and none is lost, repeated or overwritten.
@@ -12,7 +13,8 @@ None.
 6. Once I have a ring, using it never crashes or hangs. In a native build it never allocates or frees memory, and other builds give the same answers.
 7. For one delimiter and buffer length, I get the same records, whole and in order, however the stream is cut into writes and wherever it wraps. No part of an overlong record is ever handed to me as a record.
 8. After *not yet* the ring has room for another byte, so the link can't stall.
-9. No byte goes missing unreported: each one that reading records consumes is in a record, in its delimiter, or counted as dropped.
+9. No byte goes missing unreported: each one that reading a record or a closing read consumes is in a record, in its delimiter, or counted as dropped.
+10. Once a closing read says *not yet*, the ring is empty, and what I write next gives the same records as it would on a new ring.
 
 ## Other rules
 - A capacity of 0 is allowed. Such a ring is both empty and full, every call moves 0 bytes, and every delimiter is bad.
@@ -21,6 +23,6 @@ None.
 - Bytes that were read, discarded or dropped aren't wiped. They stay in the storage, out of callers' reach, until a write overwrites them, and a slide can leave a second copy there.
 - If the system refuses the memory for the capacity, `Ring.new` stops the program, as any other allocation would. But it doesn't touch that memory, and Linux may promise more than it has, so a ring that was made can still run the machine out of memory as it fills.
 - An offset is a `Size`, from 0 to 2^56, as a discard's length is. It counts from the oldest waiting byte, and so does the offset that a find gives.
-- A record over the limit is dropped whole, even the part that's still to come. Only reading a record starts or stops that. So if a plain read or a discard takes that record's delimiter, the dropping goes on through the next one.
+- A record over the limit is dropped whole, even the part that's still to come. Only reading a record starts that, and only reading a record or a closing read stops it. So if a plain read or a discard takes that record's delimiter, the dropping goes on through the next one.
 - While a record is being dropped, each call looks for the delimiter that it's given, even if the dropping began with another. A bad delimiter doesn't stop the dropping.
-- Reading records should be no slower than peeking at everything and searching the copy. README.md says under Speed where it falls short.
+- Reading records should be no slower than peeking at everything and searching the copy. The two loads where README.md says under Speed that it falls short are accepted.
