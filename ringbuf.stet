@@ -24,8 +24,8 @@ const min_slide_ratio = 16
 // `read_position` is how many bytes have been consumed, modulo the capacity. It's the same as
 // `start` until a write slides the waiting bytes back to the front of the storage.
 //
-// `is_dropping` says that `read_record` has dropped the start of an overlong record, and hasn't
-// met its delimiter yet.
+// `is_dropping` says that `read_record` has dropped the start of an overlong record, and that
+// neither its delimiter nor a closing read has ended it yet.
 pub type Ring {
   storage: List<u8>,
   start: Size,
@@ -37,11 +37,11 @@ pub type Ring {
     start < storage.size or start == 0,
     read_position < storage.size or read_position == 0
   claim every pub method { @capacity() == (old self).capacity() }
-  claim every pub method except [read_record] { @is_dropping == old @is_dropping }
+  claim every pub method except [read_record, closing_read] { @is_dropping == old @is_dropping }
 
-// What `read_record` did.
+// What `read_record` or `closing_read` did.
 pub type RecordAnswer =
-  // It copied a record of this length to the buffer, and consumed it and its delimiter.
+  // It copied a record of this length to the buffer, and consumed it and any delimiter.
   | record(length: Size)
   // It dropped this many bytes of an overlong record, including the delimiter if that ended it.
   | too_long(dropped: Size, has_ended: Bool)
@@ -353,7 +353,7 @@ pub inline fn Ring.read_record(edit self, delimiter: [u8], edit out: [u8]) -> Re
 
   if delimiter.is_empty() or delimiter.size > @capacity() { return :bad_delimiter }
 
-  limit = min(out.size, @capacity() - delimiter.size)
+  limit = @record_limit(delimiter, out)
   if @find(delimiter) is some(length) {
     if @is_dropping or length > limit {
       @is_dropping = false
@@ -371,6 +371,38 @@ pub inline fn Ring.read_record(edit self, delimiter: [u8], edit out: [u8]) -> Re
 
   @is_dropping = true
   :too_long(dropped: @discard(known), has_ended: false)
+}
+
+// Like `read_record`, but for when no more bytes are coming, so those after the last delimiter are
+// a record too. Call it until it answers `:not_yet`, which leaves the ring ready for a new stream.
+pub fn Ring.closing_read(edit self, delimiter: [u8], edit out: [u8]) -> RecordAnswer {
+  claim never panics
+  claim terminates
+  claim never allocates
+  claim never frees
+
+  // Only these two answers mean that the delimiter is good, and isn't waiting.
+  answer = @read_record(delimiter, edit out)
+  already_dropped = match answer {
+    :not_yet => 0
+    :too_long(dropped, false) => dropped
+    else => return answer
+  }
+
+  // What's left of a record that was being dropped is still overlong, however little it is.
+  is_overlong = @is_dropping or @count > @record_limit(delimiter, out)
+  @is_dropping = false
+  if already_dropped + @count == 0 { return :not_yet }
+  if is_overlong {
+    return :too_long(dropped: already_dropped + @discard(@count), has_ended: true)
+  }
+
+  :record(length: @read(edit out))
+}
+
+// The length of the longest record that can be handed over.
+fn Ring.record_limit(self, delimiter: [u8], out: [u8]) -> Int {
+  min(out.size, @capacity() - delimiter.size)
 }
 
 // Returns the position that's `offset` bytes past `position`. That's less than two laps from the
