@@ -179,3 +179,22 @@ pub fn PlainRing.read_record(edit self, delimiter: [u8], edit out: [u8]) -> Reco
     }
   }
 }
+
+pub fn PlainRing.closing_read(edit self, delimiter: [u8], edit out: [u8]) -> RecordAnswer {
+  claim never panics
+  claim terminates
+
+  if delimiter.size == 0 or delimiter.size > @capacity() or @find(delimiter, 0) is not none {
+    return @read_record(delimiter, edit out)
+  }
+
+  was_dropping = replace(edit @is_dropping, false)
+  length = @count
+  if length == 0 { return :not_yet }
+  if was_dropping or length > out.size or length + delimiter.size > @capacity() {
+    return :too_long(dropped: @discard(length), has_ended: true)
+  }
+
+  _ = @read(edit out[..length])
+  :record(length: length)
+}

@@ -301,6 +301,23 @@ pub fn read_record_from_both(
   (ring.read_record(delimiter, edit out), plain.read_record(delimiter, edit plain_out))
 }
 
+pub fn closing_read_from_both(
+  edit ring: Ring,
+  edit plain: PlainRing,
+  delimiter: [u8],
+  edit out: [u8],
+  edit plain_out: [u8],
+) -> (RecordAnswer, RecordAnswer) {
+  claim if are_alike(old ring, old plain) and old out == old plain_out {
+    result.0 == result.1 and out == plain_out and are_alike(ring, plain)
+  }
+
+  claim Ring.closing_read(_, delimiter, _) called and PlainRing.closing_read(_, delimiter, _) called
+  claim never panics
+
+  (ring.closing_read(delimiter, edit out), plain.closing_read(delimiter, edit plain_out))
+}
+
 // Nor can any state of a ring be one that its queries refuse.
 pub fn ask_each_query(ring: Ring) -> (Size, Size, Bool, Bool) {
   claim never panics

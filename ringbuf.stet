@@ -376,6 +376,46 @@ pub inline fn Ring.read_record(edit self, delimiter: [u8], edit out: [u8]) -> Re
 // Like `read_record`, but for when no more bytes are coming, so those after the last delimiter are
 // a record too. Call it until it answers `:not_yet`, which leaves the ring ready for a new stream.
 pub fn Ring.closing_read(edit self, delimiter: [u8], edit out: [u8]) -> RecordAnswer {
+  spec waiting = (old self).contents()
+  spec max_length = min(old out.size, old @capacity() - delimiter.size)
+  spec is_bad = delimiter.size == 0 or delimiter.size > old @capacity()
+
+  // Which answer it gives, and what's left waiting.
+  claim if is_bad {
+    result is :bad_delimiter and identical(self, old self)
+  } else if waiting.find_bytes(delimiter) is some(at) {
+    @contents() == waiting[at + delimiter.size..]
+      and if at <= max_length and not old @is_dropping {
+        result is :record(length) and length == at
+      } else {
+        result is :too_long(dropped, true) and dropped == at + delimiter.size
+      }
+  } else {
+    @is_empty()
+      and if waiting.size == 0 {
+        result is :not_yet
+      } else if waiting.size <= max_length and not old @is_dropping {
+        result is :record(length) and length == waiting.size
+      } else {
+        result is :too_long(dropped, true) and dropped == waiting.size
+      }
+  }
+
+  claim out
+    == if result is :record(length) { waiting[..length] + (old out)[length..] } else { old out }
+  claim if result is not :bad_delimiter { not @is_dropping and not @is_full() }
+
+  // No part of an overlong record is handed over, and nothing is left to spoil the next stream.
+  claim if old @is_dropping { result is not :record(_) }
+  claim if result is :not_yet { @is_empty() and not @is_dropping }
+
+  claim @read_position == (old @read_position + old @count - @count) % max(@capacity(), 1)
+  claim @storage == old @storage
+  claim copying.slices_copied() <= if result is :record(_) { 2 } else { 0 }
+  claim if result is :record(length) {
+    copying.were_copied_as_slices(out[..length], @capacity() - old @start)
+  }
+
   claim never panics
   claim terminates
   claim never allocates

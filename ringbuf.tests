@@ -353,6 +353,20 @@ fn Pair.read_record(edit self, delimiter: [u8], length: Size) {
   @expect_alike()
 }
 
+// Makes a closing read on a copy of the rings.
+fn Pair.try_closing(self, delimiter: [u8], length: Size) {
+  var closed = copy self
+  closed.closing_read(delimiter, length)
+}
+
+fn Pair.closing_read(edit self, delimiter: [u8], length: Size) {
+  var out = @rng.bytes(length), plain_out = copy out
+  (answer, expected) =
+    proved.closing_read_from_both(edit @ring, edit @plain, delimiter, edit out, edit plain_out)
+  expect answer == expected and out == plain_out
+  @expect_alike()
+}
+
 fn Pair.expect_alike(edit self) {
   expect @ring.is_dropping == @plain.is_dropping
   expect @ring.read_position == @plain.read_position and @ring.count == @plain.count
@@ -407,7 +421,7 @@ test "in every state of a small ring, a find equals comparing one byte at a time
   }
 }
 
-test "in every state of a small ring, reading a record equals doing it one byte at a time" {
+test "in every state of a small ring, a record or a closing read equals doing it one byte at a time" {
   delimiters = words_up_to(3)
   for capacity in 0..=5 {
     for start in 0..max(capacity, 1) {
@@ -418,7 +432,9 @@ test "in every state of a small ring, reading a record equals doing it one byte 
             // The first call may start the dropping, which the others then have to carry on.
             var reader = copy pair
             for _ in 0..3 {
+              reader.try_closing(delimiter, length)
               reader.read_record(delimiter, length)
+              reader.try_closing(delimiter, length)
               reader.write_bytes(waiting[waiting.size / 2..])
             }
           }
@@ -522,12 +538,13 @@ test "random calls equal moving one byte at a time" (capacity: u16, longest: u16
   var pair = Pair.new(capacity), rng = random.new(seed)
   for _ in 0..40 {
     length = rng.between(0, longest >> rng.below(12))
-    match rng.below(7) {
+    match rng.below(8) {
       0 | 1 => pair.write(length)
       2 => pair.read(length)
       3 => pair.peek(length)
       4 => pair.peek_at(rng.between(0, pair.ring.count + 1), length)
       5 => pair.read_record(rng.bytes(rng.below(3)), length)
+      6 => pair.closing_read(rng.bytes(rng.below(3)), length)
       else => pair.discard(length)
     }
   }
