@@ -46,22 +46,38 @@ pub fn make_calls(edit ring: Ring, calls: [Call]) -> Traffic {
 }
 
 // The records in a whole stream, without any that are overlong. This knows nothing of rings, or of
-// how the bytes arrive.
-spec fn records_in(stream: [u8], delimiter: [u8], limit: Int, drops_first: Bool) -> [[u8]] {
+// how the bytes arrive. If the stream `closes`, any bytes after its last delimiter are a record
+// too.
+spec fn records_in(
+  stream: [u8],
+  delimiter: [u8],
+  limit: Int,
+  drops_first: Bool,
+  closes: Bool,
+) -> [[u8]] {
   require delimiter.size > 0
   decreases stream.size
 
-  length = stream.find_bytes(delimiter) else return []
-  later = records_in(stream[length + delimiter.size..], delimiter, limit, false)
+  length = stream.find_bytes(delimiter) else {
+    return if closes and not drops_first and 0 < stream.size <= limit { [stream] } else { [] }
+  }
+
+  later = records_in(stream[length + delimiter.size..], delimiter, limit, false, closes)
   if drops_first or length > limit { later } else { [stream[..length]] + later }
 }
 
 // The records that the ring has yet to hand over, if it's sent the `unsent` bytes.
-spec fn records_due(ring: Ring, unsent: [u8], delimiter: [u8], buffer_size: Int) -> [[u8]] {
+spec fn records_due(
+  ring: Ring,
+  unsent: [u8],
+  delimiter: [u8],
+  buffer_size: Int,
+  closes: Bool,
+) -> [[u8]] {
   require delimiter.size > 0
 
   limit = min(buffer_size, ring.capacity() - delimiter.size)
-  records_in(ring.contents() + unsent, delimiter, limit, ring.is_dropping_a_record())
+  records_in(ring.contents() + unsent, delimiter, limit, ring.is_dropping_a_record(), closes)
 }
 
 pub type LinkCall = write(Size) | read_record
@@ -69,41 +85,79 @@ pub type LinkCall = write(Size) | read_record
 // However a stream is cut into writes, whenever records are read, and wherever the ring wraps, the
 // records are those of the whole stream. After the given calls it sends the rest, and since that
 // always ends, the link can't stall.
+//
+// If it `closes`, it changes to closing reads as soon as the rest is sent.
 pub fn run_link(
   edit ring: Ring,
   stream: [u8],
   calls: [LinkCall],
   delimiter: [u8],
   edit out: [u8],
+  closes: Bool,
 ) -> List<List<u8>> {
   require 0 < delimiter.size <= ring.capacity()
 
-  spec due = records_due(old ring, stream, delimiter, old out.size)
+  spec due = records_due(old ring, stream, delimiter, old out.size, closes)
 
   claim result == due
+  claim if closes { ring.is_empty() and not ring.is_dropping_a_record() }
+  claim ring.capacity() == (old ring).capacity()
   claim terminates
 
   var records = List<List<u8>>(), sent: Size = 0
   for call in calls {
     invariant sent <= stream.size and ring.capacity() == (old ring).capacity()
-    invariant records + records_due(ring, stream[sent..], delimiter, out.size) == due
+    invariant records + records_due(ring, stream[sent..], delimiter, out.size, closes) == due
 
     match call {
       :write(length) => sent += send(edit ring, stream[sent..], length)
-      :read_record => _ = take_record(edit ring, stream[sent..], delimiter, edit out, edit records)
+      :read_record =>
+        _ = take_record(edit ring, stream[sent..], delimiter, edit out, edit records, closes)
     }
   }
 
   loop {
     invariant sent <= stream.size and ring.capacity() == (old ring).capacity()
-    invariant records + records_due(ring, stream[sent..], delimiter, out.size) == due
+    invariant records + records_due(ring, stream[sent..], delimiter, out.size, closes) == due
     decreases 2 * (stream.size - sent) + ring.contents().size
 
-    if take_record(edit ring, stream[sent..], delimiter, edit out, edit records) is :not_yet {
+    answer = if closes and sent == stream.size {
+      take_closing(edit ring, delimiter, edit out, edit records)
+    } else {
+      take_record(edit ring, stream[sent..], delimiter, edit out, edit records, closes)
+    }
+
+    if answer is :not_yet {
       if sent == stream.size { return records }
       sent += send(edit ring, stream[sent..], stream.size)
     }
   }
+}
+
+// Once a closing read says `:not_yet`, the next stream gives the same records as on a new ring,
+// whatever state the ring was in, and even with another delimiter or buffer.
+pub fn reopen_link(
+  edit ring: Ring,
+  old_delimiter: [u8],
+  edit old_out: [u8],
+  stream: [u8],
+  calls: [LinkCall],
+  delimiter: [u8],
+  edit out: [u8],
+  closes: Bool,
+) -> (List<List<u8>>, List<List<u8>>) {
+  require 0 < old_delimiter.size <= ring.capacity(), 0 < delimiter.size <= ring.capacity()
+  claim result.0 == result.1
+  claim terminates
+
+  while ring.closing_read(old_delimiter, edit old_out) is not :not_yet {
+    invariant ring.capacity() == (old ring).capacity()
+    decreases ring.count
+  }
+
+  var new_ring = Ring.new(ring.capacity())
+  reopened = run_link(edit ring, stream, calls, delimiter, edit out, closes)
+  (reopened, run_link(edit new_ring, stream, calls, delimiter, edit out, closes))
 }
 
 fn send(edit ring: Ring, unsent: [u8], length: Size) -> Size {
@@ -119,14 +173,15 @@ fn take_record(
   delimiter: [u8],
   edit out: [u8],
   edit records: List<List<u8>>,
+  closes: Bool,
 ) -> RecordAnswer {
   require 0 < delimiter.size <= ring.capacity()
-  claim records + records_due(ring, unsent, delimiter, out.size)
-    == old records + records_due(old ring, unsent, delimiter, out.size)
+  claim records + records_due(ring, unsent, delimiter, out.size, closes)
+    == old records + records_due(old ring, unsent, delimiter, out.size, closes)
   claim if result is :not_yet {
     ring.count == (old ring).count
       and not ring.is_full()
-      and records_due(ring, [], delimiter, out.size).size == 0
+      and records_due(ring, [], delimiter, out.size, false).size == 0
   } else {
     ring.count < (old ring).count
   }
@@ -147,12 +202,34 @@ fn take_record(
       prove ring.contents() + unsent == (waiting + unsent)[dropped..]
       proof match_stays_first(waiting, unsent, delimiter)
       proof if not has_ended {
-        dropping_loses_no_record(waiting + unsent, dropped, delimiter, limit, was_dropping)
+        dropping_loses_no_record(waiting + unsent, dropped, delimiter, limit, was_dropping, closes)
       }
     }
     :not_yet | :bad_delimiter => {}
   }
 
+  answer
+}
+
+fn take_closing(
+  edit ring: Ring,
+  delimiter: [u8],
+  edit out: [u8],
+  edit records: List<List<u8>>,
+) -> RecordAnswer {
+  require 0 < delimiter.size <= ring.capacity()
+  claim records + records_due(ring, [], delimiter, out.size, true)
+    == old records + records_due(old ring, [], delimiter, out.size, true)
+  claim if result is :not_yet {
+    ring.is_empty() and not ring.is_dropping_a_record()
+  } else {
+    ring.count < (old ring).count
+  }
+
+  claim ring.capacity() == (old ring).capacity()
+
+  answer = ring.closing_read(delimiter, edit out)
+  if answer is :record(length) { records.push(copy out[..length]) }
   answer
 }
 
@@ -174,11 +251,12 @@ proof fn dropping_loses_no_record(
   delimiter: [u8],
   limit: Int,
   was_dropping: Bool,
+  closes: Bool,
 ) {
   require delimiter.size > 0, 0 <= dropped <= stream.size, was_dropping or dropped > limit
   require every at in 0..dropped { not appears_at(stream, delimiter, at) }
-  claim records_in(stream[dropped..], delimiter, limit, true)
-    == records_in(stream, delimiter, limit, was_dropping)
+  claim records_in(stream[dropped..], delimiter, limit, true, closes)
+    == records_in(stream, delimiter, limit, was_dropping, closes)
 
   searching.matches_in_rest(stream, dropped, stream[dropped..], delimiter)
   if stream[dropped..].find_bytes(delimiter) is some(at) {

@@ -269,9 +269,33 @@ test "the bytes that were read or discarded are the first that were accepted" {
 test "a link hands over the records that fit, whenever they're read" {
   var ring = Ring.new(8), out = [u8(0); 4]
   calls: List<proved.LinkCall> = each([], [:write(3), :write(8), :read_record, :write(1)])
-  records =
-    proved.run_link(edit ring, "ab\r\nmuch too long\r\n\r\nabcd\r\nx", calls, "\r\n", edit out)
+  records = proved.run_link(
+    edit ring,
+    "ab\r\nmuch too long\r\n\r\nabcd\r\nx",
+    calls,
+    "\r\n",
+    edit out,
+    closes: false,
+  )
   expect records.map(record => record.utf8_lossy()) == ["ab", "", "abcd"] and ring.count == 1
+}
+
+test "a link that closes hands over its last record too, unless that's overlong" {
+  var ring = Ring.new(8), out = [u8(0); 4]
+  calls: List<proved.LinkCall> = each([], [:write(3), :write(8), :read_record, :write(1)])
+  first = proved.run_link(edit ring, "ab\r\nmuch too long", calls, "\r\n", edit out, closes: true)
+  second = proved.run_link(edit ring, "cd\r\nef\r", calls, "\r\n", edit out, closes: true)
+  expect (first + second).map(record => record.utf8_lossy()) == ["ab", "cd", "ef\r"]
+}
+
+test "a link that's reopened gives the same records as a new one" {
+  var ring = Ring.new(8), old_out = [u8(0); 2], out = [u8(0); 4]
+  unfinished = each("", "a", "a\r", "a\r\nb", "too long")
+  expect ring.write(unfinished) == unfinished.size
+  _ = ring.read_record("\r\n", edit old_out)
+  (reopened, fresh) =
+    proved.reopen_link(edit ring, "\r\n", edit old_out, "cd;ef", [], ";", edit out, closes: true)
+  expect reopened == fresh and fresh.map(record => record.utf8_lossy()) == ["cd", "ef"]
 }
 
 // A ring and a plain one. Each method makes the same call on both, and expects the same outcome.
@@ -625,4 +649,18 @@ test "the records are the same however the stream is cut, and wherever it wraps"
   }
 
   expect records == expected and ended == overlong
+
+  // The stream ends, so what's after its last delimiter is a record too.
+  limit = min(out.size, ring.capacity() - delimiter.size)
+  waiting = ring.count
+  answer = ring.closing_read(delimiter, edit out)
+  if waiting == 0 {
+    expect answer == :not_yet and (rest.is_empty() or rest.size > limit)
+  } else if rest.size <= limit {
+    expect answer == :record(length: rest.size) and out[..rest.size] == rest
+  } else {
+    expect answer == :too_long(dropped: waiting, has_ended: true)
+  }
+
+  expect ring.is_empty() and not ring.is_dropping
 }
