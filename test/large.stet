@@ -32,6 +32,26 @@ fn check_longest_records(delimiter: [u8]) -> Bool {
     and ring.read_record(delimiter, edit out) == :too_long(dropped: delimiter.size, has_ended: true)
 }
 
+// Ends one stream with a record of exactly the limit, which wraps, and the next with a full ring.
+// Returns whether every answer was right.
+fn check_last_records(delimiter: [u8]) -> Bool {
+  limit = capacity - delimiter.size
+  bytes = List.filled_by(capacity, i => u8('c' + i % 23))
+  var ring = Ring.new(capacity), out = List.filled(capacity, u8(0))
+
+  // As above, the padding keeps a write from sliding. This much leaves just the last byte to wrap.
+  padding = ring.write(out[..delimiter.size + 1])
+  early = ring.write(bytes[..limit])
+  ring.discard(padding)
+  if early + ring.write(bytes[early..limit]) != limit { return false }
+  if ring.closing_read(delimiter, edit out) != :record(length: limit) { return false }
+  if out[..limit] != bytes[..limit] or out[limit] != 0 { return false }
+
+  ring.write(bytes) == capacity
+    and ring.closing_read(delimiter, edit out) == :too_long(dropped: capacity, has_ended: true)
+    and ring.closing_read(delimiter, edit out) == :not_yet
+}
+
 fn main() -> u8 {
   pattern = List.filled_by(capacity + 1 + period, i => u8(i % period))
   var ring = Ring.new(capacity), out = List.filled(capacity + 1, u8(0))
@@ -59,7 +79,7 @@ fn main() -> u8 {
 
   half = "a".repeat(capacity / 4)
   for delimiter in ["\r\n", "{half}b{half}"] {
-    if not check_longest_records(delimiter) {
+    if not check_longest_records(delimiter) or not check_last_records(delimiter) {
       Log.line("the longest records went wrong, with a delimiter of {delimiter.size}")
       return 1
     }

@@ -57,7 +57,8 @@ fn holds_only(out: [u8], size: Size, due: [u8]) -> Bool {
 }
 
 // Sends records of up to `longest` bytes in random bursts. After each burst it peeks at an offset,
-// finds from there and reads records. Returns whether every answer was right.
+// finds from there and reads records. The last one has no delimiter, and takes a closing read.
+// Returns whether every answer was right.
 fn check_records(capacity: Size, delimiter: [u8], longest: Size) -> Bool {
   var ring = Ring.new(capacity), rng = random.new(capacity), wire = List<u8>()
   var out = List.filled(longest + 128, filler)
@@ -65,6 +66,8 @@ fn check_records(capacity: Size, delimiter: [u8], longest: Size) -> Bool {
     for _ in 0..rng.between(0, longest) { wire.push(u8(rng.below(32))) }
     wire.extend(delimiter)
   }
+
+  for _ in 0..rng.between(1, longest) { wire.push(u8(rng.between('A', 'Z'))) }
 
   buffer_size = longest * 3 / 4
   limit = min(buffer_size, capacity - delimiter.size)
@@ -107,7 +110,15 @@ fn check_records(capacity: Size, delimiter: [u8], longest: Size) -> Bool {
     if ring.count != sent - consumed or ring.read_position != consumed % capacity { return false }
   }
 
-  true
+  last = wire[record_start..]
+  was_right = match ring.closing_read(delimiter, edit out[..buffer_size]) {
+    :record(length) => length <= limit and holds_only(out, length, last)
+    :too_long(dropped, has_ended) => last.size > limit and has_ended and dropped == sent - consumed
+    :not_yet => last.size > limit and consumed == sent
+    :bad_delimiter => false
+  }
+
+  was_right and ring.is_empty() and ring.read_position == sent % capacity
 }
 
 fn main() -> u8 {
