@@ -29,6 +29,7 @@ fn main() {
 | `discard(length)` | Drops the oldest `length` bytes, or all of them if fewer are waiting. |
 | `find(pattern, offset = 0)` | Gives the offset of the first match that starts at `offset` or later, or none. An empty pattern is never found. |
 | `read_record(delimiter, edit out)` | Moves the bytes before the first `delimiter` to the start of `out`, or drops a record that's too long. |
+| `closing_read(delimiter, edit out)` | Like `read_record`, but for when no more bytes are coming, so the last record needs no delimiter. |
 | `count`, `read_position` | How many bytes are waiting, and how many have been consumed, modulo the capacity. |
 | `capacity()`, `free_space()`, `is_empty()`, `is_full()` | Say how much room there is. |
 | `contents()`, `is_dropping_a_record()` | The waiting bytes, oldest first, and whether an overlong record has yet to end. They're for use in your own claims only. |
@@ -95,20 +96,52 @@ A record is the bytes before the first match of the delimiter, and may be empty.
 
 Plain reads, peeks and discards still see whatever is waiting, and neither start nor stop the dropping.
 
+## When the stream ends
+A device or a file may stop without a final delimiter. Once no more bytes are coming, call `closing_read` until it answers `:not_yet`:
+
+```stet
+import local/ringbuf { Ring }
+
+fn main() {
+  var ring = Ring.new(16), line = [u8(0); 8]
+  _ = ring.write("OK\r\nDONE")
+  loop {
+    match ring.closing_read("\r\n", edit line) {
+      :record(length) => Console.print("line: {line[..length].utf8_lossy()}")  // OK, then DONE
+      :too_long(dropped, _) => Console.print("dropped {dropped}")
+      :not_yet => break
+      :bad_delimiter => panic("the ring is smaller than its delimiter")
+    }
+  }
+}
+```
+
+If a whole delimiter is waiting, or the delimiter is bad, it does just what `read_record` does. Otherwise the waiting bytes are the last record, including any first part of a delimiter, and it has the same limit:
+
+| Answer | What happened |
+|-|-|
+| `:record(length)` | The waiting bytes were within the limit. They were copied to the start of `out`, and consumed. |
+| `:too_long(dropped, true)` | The waiting bytes were all dropped. They were over the limit, or were the rest of an overlong record that was already being dropped. |
+| `:not_yet` | Nothing was waiting, so a stream that ends with its delimiter gets no extra empty record. |
+
+Each of these stops any dropping. So if all of an overlong last record was dropped already, you get `:not_yet`, and no `:too_long` says that it ended. The ring still takes writes, and after `:not_yet` they give the same records as on a new ring.
+
 ## What's proved
 For a ring of any capacity, in any state, and a request of any size:
-- A write, read, peek, discard, `peek_at`, `find` or `read_record` gives the same result, contents, read position and count as it does on a plain ring that moves one byte at a time (plain.stet, compared in proved.stet).
+- A write, read, peek, discard, `peek_at`, `find`, `read_record` or `closing_read` gives the same result, contents, read position and count as it does on a plain ring that moves one byte at a time (plain.stet, compared in proved.stet).
 - A write accepts exactly the smaller of the request and the free space, and puts those bytes behind the ones that are waiting.
-- A write, read, peek, `peek_at` or `read_record` copies at most two slices, which carry all of the bytes that it accepted or handed over. A write that slides the waiting bytes counts that as one of its two. A discard or a find copies nothing, and only a write changes the storage.
+- A write, read, peek, `peek_at`, `read_record` or `closing_read` copies at most two slices, which carry all of the bytes that it accepted or handed over. A write that slides the waiting bytes counts that as one of its two. A discard or a find copies nothing, and only a write changes the storage.
 - A write leaves the waiting bytes where they are in the storage, unless there are 4,096 or fewer, and a slide never copies more than that.
 - A read, peek or discard handles exactly the smaller of the request and the count, oldest bytes first. A read or a peek leaves the rest of `out` alone.
 - Over any series of writes, reads, peeks and discards, no byte is lost, repeated or reordered: the bytes that were read or discarded, followed by those still waiting, are exactly those that were accepted (proved.stet).
 - `peek_at` copies exactly the waiting bytes from its offset on, as many as fit, and leaves the rest of `out` alone.
 - `find` gives the first match that starts at its offset or later and lies wholly in the waiting bytes. It gives none only if there's no such match, or the pattern is empty.
-- `read_record` gives each answer exactly when the table above says. It consumes just the record and its delimiter, or just the bytes that it reports as dropped. Only `:record` changes `out`, and not past the record. No other call starts or stops the dropping.
-- Unless the delimiter is bad, the ring has room for another byte after `read_record`.
+- `read_record` gives each answer exactly when its table above says. It consumes just the record and its delimiter, or just the bytes that it reports as dropped. Only `:record` changes `out`, and not past the record. No other call starts the dropping, and the only other one that stops it is `closing_read`.
+- `closing_read` gives each answer exactly as described above. It consumes just the record and any delimiter, or just the bytes that it reports as dropped, and never hands over the rest of a record that's being dropped. Only `:record` changes `out`, and not past the record.
+- Unless the delimiter is bad, the ring has room for another byte after `read_record` or `closing_read`.
 - For one delimiter and buffer length, over any series of writes and `read_record` calls, the records are those that you'd get by splitting the whole stream and leaving out the overlong ones. A loop that writes and reads records always gets to the end of the stream (proved.stet).
-- A read, a discard or `read_record` advances the read position by the bytes that it consumed, modulo the capacity, and a write leaves it alone.
+- If that series ends with closing reads, the same holds, with any bytes after the last delimiter as one more record. Unless the delimiter is bad, those reads always get to `:not_yet`. The ring is then empty, and the next stream gives the same records as on a new ring (proved.stet).
+- A read, a discard, `read_record` or `closing_read` advances the read position by the bytes that it consumed, modulo the capacity, and a write leaves it alone.
 - The count never exceeds the capacity, and no call changes the capacity.
 - `is_empty` is true exactly when no bytes are waiting, `is_full` exactly when they fill the capacity, and `free_space` is the capacity less those bytes.
 - Every call but `Ring.new` always returns, and never panics. In a native build it never allocates or frees.
@@ -124,8 +157,8 @@ That holds for the source of both the AVX-512 design and its fallback. The proof
 `stet test` compares the ring with a plain list and with the plain ring, and tries every state of rings of up to 6 bytes. For searches and records, it tries small rings with every mix of two letters, and cuts random streams into random bursts. It runs both the AVX-512 design and the fallback, but a lane at a time, and not on the processor's vectors.
 
 `stet test --scripts` also runs these:
-- test/large.stet streams over 100 MB through a ring of 16 MB, in a development build. It also reads the longest records that fit there, with delimiters of 2 bytes and 8 MB.
-- test/mixed.stet makes a million random calls, and then finds, peeks at offsets and reads records in random streams, also in a development build. That only runs the fallback.
+- test/large.stet streams over 100 MB through a ring of 16 MB, in a development build. It also reads the longest records that fit there, with delimiters of 2 bytes and 8 MB, and as a stream's last record.
+- test/mixed.stet makes a million random calls, and then finds, peeks at offsets and reads records in random streams that end with a closing read, also in a development build. That only runs the fallback.
 - test/vectors.sh makes those calls on the processor's own vectors, with and without AVX-512. It does so in this package's build, and in the build and the release of another project that imports it. If it finds no AVX-512 on the machine, it still runs every build, and then reports itself as skipped.
 - test/portable.sh makes those calls as JavaScript and as Wasm, in a development build and a release of each.
 
