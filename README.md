@@ -127,30 +127,37 @@ If a whole delimiter is waiting, or the delimiter is bad, it does just what `rea
 Each of these stops any dropping. So if all of an overlong last record was dropped already, you get `:not_yet`, and no `:too_long` says that it ended. The ring still takes writes, and after `:not_yet` they give the same records as on a new ring.
 
 ## What's proved
-For a ring of any capacity, in any state, and a request of any size:
-- A write, read, peek, discard, `peek_at`, `find`, `read_record` or `closing_read` gives the same result, contents, read position and count as it does on a plain ring that moves one byte at a time (plain.stet, compared in proved.stet).
-- A write accepts exactly the smaller of the request and the free space, and puts those bytes behind the ones that are waiting.
-- A write, read, peek, `peek_at`, `read_record` or `closing_read` copies at most two slices, which carry all of the bytes that it accepted or handed over. A write that slides the waiting bytes counts that as one of its two. A discard or a find copies nothing, and only a write changes the storage.
-- A write leaves the waiting bytes where they are in the storage, unless there are 4,096 or fewer, and a slide never copies more than that.
-- A read, peek or discard handles exactly the smaller of the request and the count, oldest bytes first. A read or a peek leaves the rest of `out` alone.
-- Over any series of writes, reads, peeks and discards, no byte is lost, repeated or reordered: the bytes that were read or discarded, followed by those still waiting, are exactly those that were accepted (proved.stet).
-- `peek_at` copies exactly the waiting bytes from its offset on, as many as fit, and leaves the rest of `out` alone.
-- `find` gives the first match that starts at its offset or later and lies wholly in the waiting bytes. It gives none only if there's no such match, or the pattern is empty.
-- `read_record` gives each answer exactly when its table above says. It consumes just the record and its delimiter, or just the bytes that it reports as dropped. Only `:record` changes `out`, and not past the record. No other call starts the dropping, and the only other one that stops it is `closing_read`.
-- `closing_read` gives each answer exactly as described above. It consumes just the record and any delimiter, or just the bytes that it reports as dropped, and never hands over the rest of a record that's being dropped. Only `:record` changes `out`, and not past the record.
-- Unless the delimiter is bad, the ring has room for another byte after `read_record` or `closing_read`.
-- For one delimiter and buffer length, over any series of writes and `read_record` calls, the records are those that you'd get by splitting the whole stream and leaving out the overlong ones. A loop that writes and reads records always gets to the end of the stream (proved.stet).
-- If that series ends with closing reads, the same holds, with any bytes after the last delimiter as one more record. Unless the delimiter is bad, those reads always get to `:not_yet`. The ring is then empty, and the next stream gives the same records as on a new ring (proved.stet).
-- A read, a discard, `read_record` or `closing_read` advances the read position by the bytes that it consumed, modulo the capacity, and a write leaves it alone.
+These hold for a ring of any capacity, in any state, and a request of any size.
+
+Of every call:
+- A write, read, peek, discard, `peek_at`, `find`, `read_record` or `closing_read` gives the same result, waiting bytes, read position and count as it does on a plain ring that moves one byte at a time (plain.stet, compared in proved.stet).
+- The read position advances by the bytes that a call consumed, modulo the capacity. A write leaves it alone.
 - The count never exceeds the capacity, and no call changes the capacity.
-- `is_empty` is true exactly when no bytes are waiting, `is_full` exactly when they fill the capacity, and `free_space` is the capacity less those bytes.
 - Every call but `Ring.new` always returns, and never panics. In a native build it never allocates or frees.
 
-That holds for the source of both the AVX-512 design and its fallback. The proofs stop here:
+Of bytes:
+- A write accepts exactly the smaller of the request and the free space, and puts those bytes behind the ones that are waiting.
+- A read, peek or discard handles exactly the smaller of the request and the count, oldest bytes first. `peek_at` copies the waiting bytes from its offset on, as many as fit. None of them changes the rest of `out`.
+- Over any series of writes, reads, peeks and discards, no byte that a write accepted is lost, repeated or reordered (proved.stet).
+- `find` gives the first match that starts at its offset or later and lies wholly in the waiting bytes. It gives none only if there's no such match, or the pattern is empty.
+- `is_empty` is true exactly when no bytes are waiting, `is_full` exactly when they fill the capacity, and `free_space` is the capacity less those bytes.
+
+Of records:
+- `read_record` and `closing_read` give each answer exactly as described above. They consume just the record and any delimiter, or just the bytes that they report as dropped. Only `:record` changes `out`, and not past the record.
+- Neither hands over the rest of an overlong record that's being dropped. Only `read_record` starts that dropping, and only these two calls stop it.
+- Unless the delimiter is bad, the ring has room for another byte after either call. So a loop that writes and reads records always gets to the end of the stream (proved.stet).
+- However a stream is cut into writes, you get the records that you'd get by splitting all of it and leaving out the overlong ones. If you finish with closing reads, any bytes after the last delimiter count as one more record. This is for one delimiter and buffer length, with no plain read or discard in between (proved.stet).
+- Unless the delimiter is bad, closing reads always get to `:not_yet`. The ring is then empty, and the next stream gives the same records as on a new ring (proved.stet).
+
+Of copying:
+- A call copies at most two slices, which carry all of the bytes that it accepted or handed over. A discard or a find copies nothing, and only a write changes the storage.
+- A write may move the waiting bytes to the front of the storage, but only if there are 4,096 or fewer. That counts as one of its two slices.
+
+The source has one design for AVX-512 and a fallback for other processors, and the proofs cover both. They stop here:
+- Nothing is proved about how long a call takes, including all that's under Speed. Tests check that a short write, read, peek or discard is quick on a large ring, that a search stops at an early match, and that one search for a long pattern doesn't take quadratic time. But `read_record` searches the waiting bytes afresh on every call, so a record of many megabytes that arrives in small pieces can take minutes.
 - A slice is one call of a copying function in copying.stet. Each is proved to copy the right bytes, but not to do it in few moves, and a short one may touch up to 128 bytes of the storage.
-- A needless extra copy that went around those functions wouldn't be counted. package.stet keeps `copy_from` and `copy_items` out of the other modules, but not a loop. That a short call makes no pass over a large ring is only tested, and so is that a search for a long pattern doesn't take quadratic time.
+- An extra copy made without those functions wouldn't be counted. package.stet stops the other modules from calling `copy_from` or `copy_items`, but not from copying in a loop.
 - Allocating and freeing are checked in this package's own native build. To check yours, put `claim never allocates` and `claim never frees` on the function that uses the ring. In JavaScript the calls give the same answers, but do allocate.
-- Nothing under Speed has a claim.
 - The machine code that's built from this source is only tested.
 
 ## What's tested
