@@ -42,3 +42,35 @@ To see it in one call, fill a ring of 1 MB with zeros, discard 768 KB, and write
 NOTES.md names both of these, so they aren't bugs. Each was tried with a ring of 16, a buffer of 4 and the delimiter LF.
 - **Emptying the ring with a discard can cost the next good record.** Write `toolong`, and read a record: too long, 7 dropped, not ended. Call `discard(count)` to start afresh, and write `OK\n`. That's dropped too, as too long, 3 dropped, ended. A closing read in place of the discard would have kept it. Should README.md advise that, or should a discard of everything stop the dropping?
 - **An overlong last record may never be reported as ended** (the second open question in NOTES.md). Write `toolong`, and read a record as above. A closing read then says not yet. With CR LF it says too long, 1 dropped, ended. With a delimiter of one byte, this happens to every overlong last record if records are read after each write, so a caller that counts or logs bad records when they end misses that one.
+
+## 2027-01-07, a second look at the same code (951f6ad)
+I found no wrong answer, lost byte or panic. I found more loads where reading records is too slow, mostly in JavaScript. The two bugs and the two questions above are still open.
+
+### What I tried
+I looked where the first review didn't, from another project that imports this one.
+- Memory safety of the machine code, from a C caller: 27 million random calls against a model, with the storage, the buffer and the delimiter each placed against an unmapped page. No call faulted, wrote outside its bytes or used the allocator, in a build, a release or a release without AVX-512.
+- Sizes that the compiler knows, which change the inlined code: arrays of 28 sizes from 0 to 320, and literal delimiters. Rings were also copied and swapped partway, and two began as a `const`. All 3.4 million steps matched a model in each of four native builds, and in JavaScript and Wasm.
+- Three producers and three consumers that share a ring through a port. All 6,000 records arrived, once each.
+- A caller's own proofs, that piping one ring into another loses nothing and that closing reads end. Both were proved from the public claims. Using part of the buffer as the delimiter doesn't compile.
+- Rings of 1 GB in JavaScript and Wasm, which were right at the wrap. Just over 2 GB or 4 GB stops the program for lack of memory, and doesn't give a smaller ring.
+- The memory of a 256 MB ring. It stays small with writes of over 64 bytes and a backlog of up to 4,096, and otherwise is all touched, which fits README.md.
+- Timing records in JavaScript and Wasm, and with delimiters such as `\r\n\r\n` and `</message>`.
+
+The library also builds for ARM Linux and macOS, but I couldn't run it there.
+
+### Bug
+**3. Reading ordinary lines is 4 times slower than peeking and searching in JavaScript, and some other loads lose a little too.**
+- Input: the loads of bench/records, run by `stet run FILE --js --release`, or with `--wasm`. The last three rows below are loads that I added to a copy of it.
+- Right: no slower than that benchmark's other parser, by the last rule in NOTES.md, which isn't limited to native builds. The accepted loss on tiny records is 5 to 10 ns each, and README.md shows the first row below as 1.1 times faster. It warns that JavaScript copies slowly, but both parsers copy through the ring.
+- What it did: the answers are right. The table gives `read_record`'s time over the other parser's, so more than 1 is slower. The first row in JavaScript is 15.6 ms against 3.9 ms for 1 MB, or about 470 ns more for each line. A second benchmark of my own showed the same losses.
+
+| Delimiter | Longest record | Longest burst | Ring | JavaScript | Wasm | Native, AVX-512 |
+|-|-:|-:|-:|-:|-:|-:|
+| CR LF | 80 | 4,096 | 4,096 | 4.2 | 1.1 | 0.8 |
+| CR LF | 400 | 4,096 | 4,096 | 1.6 | 1.1 | 0.8 |
+| CR LF | 2,000 | 64 | 4,096 | 1.3 | 1.0 | 0.7 |
+| CR LF | 40,000 | 1,460 | 65,536 | 1.4 | 1.4 | 0.6 |
+| CR LF CR LF | 80 | 64 | 256 | 1.1 | 1.2 | 1.1 |
+| CR LF CR LF | 80 | 4,096 | 4,096 | 4.3 | 1.5 | 1.2 |
+
+This is the least of the three bugs. If the rule is only meant for native builds, NOTES.md should say so. What's left is then a loss of 10 to 30% with delimiters of 4 bytes or more, on short records or on XML.
