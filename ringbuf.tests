@@ -250,6 +250,34 @@ test "a closing read stops the dropping even if nothing is waiting" {
   expect ring.write("ok\n") == 3 and ring.read_record("\n", edit out) == :record(length: 2)
 }
 
+test "an overlong last record is reported as ended, even if all of it was dropped already" {
+  var ring = Ring.new(16), out = [u8('.'); 4]
+  expect ring.write("toolong") == 7
+  expect ring.read_record("\n", edit out) == :too_long(dropped: 7, has_ended: false)
+  expect ring.read_record("\n", edit out) == :not_yet
+  expect ring.closing_read("", edit out) == :bad_delimiter
+  expect ring.closing_read("\n", edit out) == :too_long(dropped: 0, has_ended: true)
+  expect ring.closing_read("\n", edit out) == :not_yet
+  expect ring.write("OK\n") == 3 and ring.read_record("\n", edit out) == :record(length: 2)
+  expect out[..] == "OK..".bytes and ring.read_position == 10
+}
+
+test "an overlong last record with a byte still waiting ends only once" {
+  var ring = Ring.new(16), out = [u8('.'); 4]
+  expect ring.write("toolong") == 7
+  expect ring.read_record("\r\n", edit out) == :too_long(dropped: 6, has_ended: false)
+  expect ring.read_record("\r\n", edit out) == :not_yet
+  expect ring.closing_read("\r\n", edit out) == :too_long(dropped: 1, has_ended: true)
+  expect ring.closing_read("\r\n", edit out) == :not_yet
+}
+
+test "a closing read doesn't end an overlong record that its delimiter has ended" {
+  var ring = Ring.new(16), out = [u8('.'); 4]
+  expect ring.write("toolong\n") == 8
+  expect ring.read_record("\n", edit out) == :too_long(dropped: 8, has_ended: true)
+  expect ring.closing_read("\n", edit out) == :not_yet
+}
+
 test "the bytes that were read or discarded are the first that were accepted" {
   var ring = Ring.new(5)
   traffic = proved.make_calls(edit ring, [
