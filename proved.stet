@@ -45,35 +45,37 @@ pub fn make_calls(edit ring: Ring, calls: [Call]) -> Traffic {
   Traffic { accepted, consumed }
 }
 
-// The records in a whole stream, without any that are overlong. This knows nothing of rings, or of
-// how the bytes arrive. If the stream `closes`, any bytes after its last delimiter are a record
-// too.
+// The records in a whole stream, with none in place of each that's overlong. This knows nothing of
+// rings, or of how the bytes arrive. If the stream `closes`, any bytes after its last delimiter are
+// a record too.
 spec fn records_in(
   stream: [u8],
   delimiter: [u8],
   limit: Int,
   drops_first: Bool,
   closes: Bool,
-) -> [[u8]] {
+) -> [[u8]?] {
   require delimiter.size > 0
   decreases stream.size
 
   length = stream.find_bytes(delimiter) else {
-    return if closes and not drops_first and 0 < stream.size <= limit { [stream] } else { [] }
+    if not closes or (stream.size == 0 and not drops_first) { return [] }
+    return if drops_first or stream.size > limit { [none] } else { [stream] }
   }
 
   later = records_in(stream[length + delimiter.size..], delimiter, limit, false, closes)
-  if drops_first or length > limit { later } else { [stream[..length]] + later }
+  if drops_first or length > limit { [none] + later } else { [stream[..length]] + later }
 }
 
-// The records that the ring has yet to hand over, if it's sent the `unsent` bytes.
+// The records that the ring has yet to hand over or report as ended, if it's sent the `unsent`
+// bytes.
 spec fn records_due(
   ring: Ring,
   unsent: [u8],
   delimiter: [u8],
   buffer_size: Int,
   closes: Bool,
-) -> [[u8]] {
+) -> [[u8]?] {
   require delimiter.size > 0
 
   limit = min(buffer_size, ring.capacity() - delimiter.size)
@@ -82,9 +84,12 @@ spec fn records_due(
 
 pub type LinkCall = write(Size) | read_record
 
+// What a caller was told, in order: each record's bytes, or none when an overlong one ended.
+pub type Records = List<List<u8>?>
+
 // However a stream is cut into writes, whenever records are read, and wherever the ring wraps, the
-// records are those of the whole stream. After the given calls it sends the rest, and since that
-// always ends, the link can't stall.
+// records are those of the whole stream, and each overlong one ends exactly once, in its place.
+// After the given calls it sends the rest, and since that always ends, the link can't stall.
 //
 // If it `closes`, it changes to closing reads as soon as the rest is sent.
 pub fn run_link(
@@ -94,7 +99,7 @@ pub fn run_link(
   delimiter: [u8],
   edit out: [u8],
   closes: Bool,
-) -> List<List<u8>> {
+) -> Records {
   require 0 < delimiter.size <= ring.capacity()
 
   spec due = records_due(old ring, stream, delimiter, old out.size, closes)
@@ -104,7 +109,7 @@ pub fn run_link(
   claim ring.capacity() == (old ring).capacity()
   claim terminates
 
-  var records = List<List<u8>>(), sent: Size = 0
+  var records = Records(), sent: Size = 0
   for call in calls {
     invariant sent <= stream.size and ring.capacity() == (old ring).capacity()
     invariant records + records_due(ring, stream[sent..], delimiter, out.size, closes) == due
@@ -119,7 +124,7 @@ pub fn run_link(
   loop {
     invariant sent <= stream.size and ring.capacity() == (old ring).capacity()
     invariant records + records_due(ring, stream[sent..], delimiter, out.size, closes) == due
-    decreases 2 * (stream.size - sent) + ring.contents().size
+    decreases 3 * (stream.size - sent) + reads_left(ring)
 
     answer = if closes and sent == stream.size {
       take_closing(edit ring, delimiter, edit out, edit records)
@@ -145,19 +150,24 @@ pub fn reopen_link(
   delimiter: [u8],
   edit out: [u8],
   closes: Bool,
-) -> (List<List<u8>>, List<List<u8>>) {
+) -> (Records, Records) {
   require 0 < old_delimiter.size <= ring.capacity(), 0 < delimiter.size <= ring.capacity()
   claim result.0 == result.1
   claim terminates
 
   while ring.closing_read(old_delimiter, edit old_out) is not :not_yet {
     invariant ring.capacity() == (old ring).capacity()
-    decreases ring.count
+    decreases reads_left(ring)
   }
 
   var new_ring = Ring.new(ring.capacity())
   reopened = run_link(edit ring, stream, calls, delimiter, edit out, closes)
   (reopened, run_link(edit new_ring, stream, calls, delimiter, edit out, closes))
+}
+
+// Each answer but `:not_yet` lowers this, since it consumes a byte or ends an overlong record.
+spec fn reads_left(ring: Ring) -> Int {
+  2 * ring.count + if ring.is_dropping_a_record() { 1 } else { 0 }
 }
 
 fn send(edit ring: Ring, unsent: [u8], length: Size) -> Size {
@@ -172,18 +182,18 @@ fn take_record(
   unsent: [u8],
   delimiter: [u8],
   edit out: [u8],
-  edit records: List<List<u8>>,
+  edit records: Records,
   closes: Bool,
 ) -> RecordAnswer {
   require 0 < delimiter.size <= ring.capacity()
   claim records + records_due(ring, unsent, delimiter, out.size, closes)
     == old records + records_due(old ring, unsent, delimiter, out.size, closes)
   claim if result is :not_yet {
-    ring.count == (old ring).count
+    reads_left(ring) == reads_left(old ring)
       and not ring.is_full()
       and records_due(ring, [], delimiter, out.size, false).size == 0
   } else {
-    ring.count < (old ring).count
+    reads_left(ring) < reads_left(old ring)
   }
 
   claim ring.capacity() == (old ring).capacity()
@@ -199,6 +209,7 @@ fn take_record(
       prove ring.contents() + unsent == (waiting + unsent)[length + delimiter.size..]
     }
     :too_long(dropped, has_ended) => {
+      if has_ended { records.push(none) }
       prove ring.contents() + unsent == (waiting + unsent)[dropped..]
       proof match_stays_first(waiting, unsent, delimiter)
       proof if not has_ended {
@@ -215,7 +226,7 @@ fn take_closing(
   edit ring: Ring,
   delimiter: [u8],
   edit out: [u8],
-  edit records: List<List<u8>>,
+  edit records: Records,
 ) -> RecordAnswer {
   require 0 < delimiter.size <= ring.capacity()
   claim records + records_due(ring, [], delimiter, out.size, true)
@@ -223,13 +234,14 @@ fn take_closing(
   claim if result is :not_yet {
     ring.is_empty() and not ring.is_dropping_a_record()
   } else {
-    ring.count < (old ring).count
+    reads_left(ring) < reads_left(old ring)
   }
 
   claim ring.capacity() == (old ring).capacity()
 
   answer = ring.closing_read(delimiter, edit out)
   if answer is :record(length) { records.push(copy out[..length]) }
+  if answer is :too_long(_, true) { records.push(none) }
   answer
 }
 
@@ -253,7 +265,7 @@ proof fn dropping_loses_no_record(
   was_dropping: Bool,
   closes: Bool,
 ) {
-  require delimiter.size > 0, 0 <= dropped <= stream.size, was_dropping or dropped > limit
+  require delimiter.size > 0, 0 <= dropped <= stream.size, was_dropping or dropped > limit >= 0
   require every at in 0..dropped { not appears_at(stream, delimiter, at) }
   claim records_in(stream[dropped..], delimiter, limit, true, closes)
     == records_in(stream, delimiter, limit, was_dropping, closes)

@@ -294,6 +294,10 @@ test "the bytes that were read or discarded are the first that were accepted" {
   expect ring.count == 2 and ring.read_position == 2
 }
 
+fn shown(records: [List<u8>?]) -> List<Text> {
+  records.map(record => record?.utf8_lossy() else "(overlong)")
+}
+
 test "a link hands over the records that fit, whenever they're read" {
   var ring = Ring.new(8), out = [u8(0); 4]
   calls: List<proved.LinkCall> = each([], [:write(3), :write(8), :read_record, :write(1)])
@@ -305,7 +309,7 @@ test "a link hands over the records that fit, whenever they're read" {
     edit out,
     closes: false,
   )
-  expect records.map(record => record.utf8_lossy()) == ["ab", "", "abcd"] and ring.count == 1
+  expect shown(records) == ["ab", "(overlong)", "", "abcd"] and ring.count == 1
 }
 
 test "a link that closes hands over its last record too, unless that's overlong" {
@@ -313,7 +317,7 @@ test "a link that closes hands over its last record too, unless that's overlong"
   calls: List<proved.LinkCall> = each([], [:write(3), :write(8), :read_record, :write(1)])
   first = proved.run_link(edit ring, "ab\r\nmuch too long", calls, "\r\n", edit out, closes: true)
   second = proved.run_link(edit ring, "cd\r\nef\r", calls, "\r\n", edit out, closes: true)
-  expect (first + second).map(record => record.utf8_lossy()) == ["ab", "cd", "ef\r"]
+  expect shown(first + second) == ["ab", "(overlong)", "cd", "ef\r"]
 }
 
 test "a link that's reopened gives the same records as a new one" {
@@ -323,7 +327,7 @@ test "a link that's reopened gives the same records as a new one" {
   _ = ring.read_record("\r\n", edit old_out)
   (reopened, fresh) =
     proved.reopen_link(edit ring, "\r\n", edit old_out, "cd;ef", [], ";", edit out, closes: true)
-  expect reopened == fresh and fresh.map(record => record.utf8_lossy()) == ["cd", "ef"]
+  expect reopened == fresh and shown(fresh) == ["cd", "ef"]
 }
 
 // A ring and a plain one. Each method makes the same call on both, and expects the same outcome.
