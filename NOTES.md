@@ -1,8 +1,7 @@
 # Notes
 
 ## Open questions
-- The stream may end partway through an overlong record, with a few of its bytes still waiting, such as the one that's kept in case it's the CR of a CR LF. The ticket has a closing read hand over any waiting bytes that are within the limit, but rule 7 forbids that. So they're dropped, and the answer is *too long*, ended. Is that what you want?
-- If all of that record has been dropped already, a closing read stops the dropping and says *not yet*, as the ticket has it when nothing is waiting. So that record is never reported as ended. Would you rather have *too long*, 0 dropped, ended, first?
+None.
 
 ## Rules that must always hold
 1. My bytes come out in the order they went in, and none is lost, repeated or overwritten.
@@ -15,6 +14,7 @@
 8. After *not yet* the ring has room for another byte, so the link can't stall.
 9. No byte goes missing unreported: each one that reading a record or a closing read consumes is in a record, in its delimiter, or counted as dropped.
 10. Once a closing read says *not yet*, the ring is empty, and what I write next gives the same records as it would on a new ring.
+11. If I finish with closing reads, each overlong record is reported as ended exactly once, however the stream is cut into writes. That's for one delimiter and buffer length, with no plain read or discard in between.
 
 ## Other rules
 - A capacity of 0 is allowed. Such a ring is both empty and full, every call moves 0 bytes, and every delimiter is bad.

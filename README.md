@@ -121,10 +121,10 @@ If a whole delimiter is waiting, or the delimiter is bad, it does just what `rea
 | Answer | What happened |
 |-|-|
 | `:record(length)` | The waiting bytes were within the limit. They were copied to the start of `out`, and consumed. |
-| `:too_long(dropped, true)` | The waiting bytes were all dropped. They were over the limit, or were the rest of an overlong record that was already being dropped. |
-| `:not_yet` | Nothing was waiting, so a stream that ends with its delimiter gets no extra empty record. |
+| `:too_long(dropped, true)` | The waiting bytes were all dropped. They were over the limit, or were the rest of an overlong record that was already being dropped. If none of that record was left, `dropped` is 0. |
+| `:not_yet` | Nothing was waiting or being dropped, so a stream that ends with its delimiter gets no extra empty record. |
 
-Each of these stops any dropping. So if all of an overlong last record was dropped already, you get `:not_yet`, and no `:too_long` says that it ended. The ring still takes writes, and after `:not_yet` they give the same records as on a new ring.
+So an overlong last record is reported as ended, like any other, and the dropping stops. The ring still takes writes, and after `:not_yet` they give the same records as on a new ring.
 
 ## What's proved
 These hold for a ring of any capacity, in any state, and a request of any size.
@@ -146,7 +146,7 @@ Of records:
 - `read_record` and `closing_read` give each answer exactly as described above. They consume just the record and any delimiter, or just the bytes that they report as dropped. Only `:record` changes `out`, and not past the record.
 - Neither hands over the rest of an overlong record that's being dropped. Only `read_record` starts that dropping, and only these two calls stop it.
 - Unless the delimiter is bad, the ring has room for another byte after either call. So a loop that writes and reads records always gets to the end of the stream (proved.stet).
-- However a stream is cut into writes, you get the records that you'd get by splitting all of it and leaving out the overlong ones. If you finish with closing reads, any bytes after the last delimiter count as one more record. This is for one delimiter and buffer length, with no plain read or discard in between (proved.stet).
+- However a stream is cut into writes, you get the records that you'd get by splitting all of it and leaving out the overlong ones. If you finish with closing reads, any bytes after the last delimiter count as one more record, and each overlong record is reported as ended exactly once, in its place among the others. This is for one delimiter and buffer length, with no plain read or discard in between (proved.stet).
 - Unless the delimiter is bad, closing reads always get to `:not_yet`. The ring is then empty, and the next stream gives the same records as on a new ring (proved.stet).
 
 Of copying:

@@ -190,7 +190,7 @@ pub fn PlainRing.closing_read(edit self, delimiter: [u8], edit out: [u8]) -> Rec
 
   was_dropping = replace(edit @is_dropping, false)
   length = @count
-  if length == 0 { return :not_yet }
+  if length == 0 and not was_dropping { return :not_yet }
   if was_dropping or length > out.size or length + delimiter.size > @capacity() {
     return :too_long(dropped: @discard(length), has_ended: true)
   }

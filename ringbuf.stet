@@ -43,7 +43,8 @@ pub type Ring {
 pub type RecordAnswer =
   // It copied a record of this length to the buffer, and consumed it and any delimiter.
   | record(length: Size)
-  // It dropped this many bytes of an overlong record, including the delimiter if that ended it.
+  // It dropped this many bytes of an overlong record, including the delimiter if that ended it. A
+  // closing read may end one with 0.
   | too_long(dropped: Size, has_ended: Bool)
   // There was nothing to hand over or drop. The ring has room for another byte.
   | not_yet
@@ -392,7 +393,7 @@ pub fn Ring.closing_read(edit self, delimiter: [u8], edit out: [u8]) -> RecordAn
       }
   } else {
     @is_empty()
-      and if waiting.size == 0 {
+      and if waiting.size == 0 and not old @is_dropping {
         result is :not_yet
       } else if waiting.size <= max_length and not old @is_dropping {
         result is :record(length) and length == waiting.size
@@ -429,15 +430,14 @@ pub fn Ring.closing_read(edit self, delimiter: [u8], edit out: [u8]) -> RecordAn
     else => return answer
   }
 
-  // What's left of a record that was being dropped is still overlong, however little it is.
+  // What's left of a record that was being dropped is still overlong, even if that's nothing.
   is_overlong = @is_dropping or @count > @record_limit(delimiter, out)
   @is_dropping = false
-  if already_dropped + @count == 0 { return :not_yet }
   if is_overlong {
     return :too_long(dropped: already_dropped + @discard(@count), has_ended: true)
   }
 
-  :record(length: @read(edit out))
+  if @is_empty() { :not_yet } else { :record(length: @read(edit out)) }
 }
 
 // The length of the longest record that can be handed over.

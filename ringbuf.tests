@@ -246,7 +246,7 @@ test "a closing read stops the dropping even if nothing is waiting" {
   var ring = Ring.new(16), out = [u8('.'); 4]
   expect ring.write("abcde") == 5
   expect ring.read_record("\n", edit out) == :too_long(dropped: 5, has_ended: false)
-  expect ring.closing_read("\n", edit out) == :not_yet
+  expect ring.closing_read("\n", edit out) == :too_long(dropped: 0, has_ended: true)
   expect ring.write("ok\n") == 3 and ring.read_record("\n", edit out) == :record(length: 2)
 }
 
@@ -686,8 +686,8 @@ test "the records are the same however the stream is cut, and wherever it wraps"
   limit = min(out.size, ring.capacity() - delimiter.size)
   waiting = ring.count
   answer = ring.closing_read(delimiter, edit out)
-  if waiting == 0 {
-    expect answer == :not_yet and (rest.is_empty() or rest.size > limit)
+  if rest.is_empty() {
+    expect answer == :not_yet
   } else if rest.size <= limit {
     expect answer == :record(length: rest.size) and out[..rest.size] == rest
   } else {

@@ -114,8 +114,7 @@ fn check_records(capacity: Size, delimiter: [u8], longest: Size) -> Bool {
   was_right = match ring.closing_read(delimiter, edit out[..buffer_size]) {
     :record(length) => length <= limit and holds_only(out, length, last)
     :too_long(dropped, has_ended) => last.size > limit and has_ended and dropped == sent - consumed
-    :not_yet => last.size > limit and consumed == sent
-    :bad_delimiter => false
+    :not_yet | :bad_delimiter => false
   }
 
   was_right and ring.is_empty() and ring.read_position == sent % capacity
