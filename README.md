@@ -94,7 +94,7 @@ A record is the bytes before the first match of the delimiter, and may be empty.
 | `:not_yet` | There was nothing to hand over or drop, and nothing changed. The ring has room for another byte. |
 | `:bad_delimiter` | It's empty, or longer than the capacity. Nothing changed. |
 
-Plain reads, peeks and discards still see whatever is waiting, and neither start nor stop the dropping.
+Plain reads, peeks and discards still see whatever is waiting, and neither start nor stop the dropping, even if they empty the ring (see [Starting afresh](#starting-afresh)).
 
 ## When the stream ends
 A device or a file may stop without a final delimiter. Once no more bytes are coming, call `closing_read` until it answers `:not_yet`:
@@ -125,6 +125,29 @@ If a whole delimiter is waiting, or the delimiter is bad, it does just what `rea
 | `:not_yet` | Nothing was waiting or being dropped, so a stream that ends with its delimiter gets no extra empty record. |
 
 So an overlong last record is reported as ended, like any other, and the dropping stops. The ring still takes writes, and after `:not_yet` they give the same records as on a new ring.
+
+## Starting afresh
+**Emptying the ring doesn't stop the dropping.** The ring can't know whether the next bytes are the rest of an overlong record. So if one was being dropped when you discarded or read everything, your next good record is dropped too. To start afresh, follow the discard with closing reads:
+
+```stet
+import local/ringbuf { Ring }
+
+fn main() {
+  var ring = Ring.new(16), line = [u8(0); 4]
+  _ = ring.write("toolong")
+  _ = ring.read_record("\n", edit line)  // This starts the dropping.
+
+  ring.discard(ring.count)
+  while ring.closing_read("\n", edit line) is :too_long(_, _) {}  // Without this, OK is dropped.
+
+  _ = ring.write("OK\n")
+  if ring.read_record("\n", edit line) is :record(length) {
+    Console.print("line: {line[..length].utf8_lossy()}")  // OK
+  }
+}
+```
+
+If you want the records that are still waiting, leave out the discard, and make closing reads until `:not_yet`, as when the stream ends.
 
 ## What's proved
 These hold for a ring of any capacity, in any state, and a request of any size.

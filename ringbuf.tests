@@ -278,6 +278,28 @@ test "a closing read doesn't end an overlong record that its delimiter has ended
   expect ring.closing_read("\n", edit out) == :not_yet
 }
 
+test "a discard of everything doesn't stop the dropping" {
+  var ring = Ring.new(16), out = [u8('.'); 4]
+  expect ring.write("toolong") == 7
+  expect ring.read_record("\n", edit out) == :too_long(dropped: 7, has_ended: false)
+  expect ring.discard(16) == 0 and ring.write("OK\n") == 3
+  expect ring.read_record("\n", edit out) == :too_long(dropped: 3, has_ended: true)
+}
+
+test "a discard of everything and then closing reads start afresh, as the README shows" {
+  var ring = Ring.new(16), out = [u8('.'); 4]
+  delimiter = each("\n", "\r\n")
+  unwanted = each("", "ab", "toolong")
+  expect ring.write(unwanted) == unwanted.size
+  _ = ring.read_record(delimiter, edit out)
+
+  ring.discard(ring.count)
+  while ring.closing_read(delimiter, edit out) is :too_long(_, _) {}
+
+  expect ring.write("OK{delimiter}") == 2 + delimiter.size
+  expect ring.read_record(delimiter, edit out) == :record(length: 2) and out[..] == "OK..".bytes
+}
+
 test "the bytes that were read or discarded are the first that were accepted" {
   var ring = Ring.new(5)
   traffic = proved.make_calls(edit ring, [
