@@ -156,6 +156,19 @@ test "the dropping outlasts a longer buffer, a bad delimiter and a discard of it
   expect out[..] == "........".bytes
 }
 
+test "a record of zeros that wraps ends at the start code that follows it" {
+  zeros = List.filled(1_048_576, u8(0))
+  start_code = [u8(0), 0, 1]
+  var ring = Ring.new(zeros.size), out = List.filled(zeros.size, u8(9))
+  expect ring.write(zeros) == zeros.size and ring.discard(786_432) == 786_432
+  expect ring.write(zeros[..524_288]) == 524_288
+  expect ring.read_record(start_code, edit out) == :not_yet and ring.count == 786_432
+  expect ring.write([1]) == 1
+  expect ring.read_record(start_code, edit out) == :record(length: 786_430)
+  expect out[..786_430] == zeros[..786_430] and out[786_430] == 9
+  expect ring.is_empty() and ring.read_position == 524_289
+}
+
 test "a closing read hands over the last record, which has no delimiter" {
   var ring = Ring.new(16), out = [u8('.'); 8]
   expect ring.write("OK\r\nDONE") == 8

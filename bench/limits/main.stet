@@ -1,0 +1,107 @@
+// Checks the rules about time in NOTES.md, and exits with 1 if one is broken. test/speed.sh runs it
+// as an optimized build.
+import ringbuf { Ring }
+
+const start_code: List<u8> = [0, 0, 1]
+
+// Each time is the best of this many runs, taken in turns, so that a busy machine doesn't matter.
+const rounds = 100
+
+data Link { delimiter: List<u8>, burst_size: Size, capacity: Size }
+
+// Writes the wire to a ring in bursts. Returns how many bytes the parser found in records.
+inline fn run_link(link: Link, wire: [u8], parse: fn(edit Ring) -> Int) -> Int {
+  var ring = Ring.new(link.capacity), sent = 0, found = 0
+  while sent < wire.size {
+    sent += ring.write(wire[sent..].first_items(link.burst_size))
+    found += parse(edit ring)
+  }
+
+  found
+}
+
+fn read_records(edit ring: Ring, delimiter: [u8], edit out: [u8]) -> Int {
+  var found = 0
+  while ring.read_record(delimiter, edit out) is :record(length) { found += length }
+  found
+}
+
+fn peek_and_search(edit ring: Ring, delimiter: [u8], edit out: [u8]) -> Int {
+  waiting = ring.peek(edit out)
+  var found = 0, used = 0
+  while out[used..waiting].find_bytes(delimiter) is some(length) {
+    found += length
+    used += length + delimiter.size
+  }
+
+  ring.discard(used)
+  found
+}
+
+inline fn time(work: fn() -> Int) -> (Duration, Int) {
+  start = Clock.monotonic()
+  found = work()
+  (Clock.monotonic() - start, found)
+}
+
+// Returns the time that reading records takes, over the time that peeking and searching does.
+fn time_against_peeking(link: Link, record: [u8]) -> F64 {
+  wire = concat([record, link.delimiter]).repeat(max((1 << 20) / record.size, 8))
+  var out = List.filled(link.capacity, u8(0)), reading = 1h, peeking = 1h
+  for _ in 0..rounds {
+    (peeked, expected) = time(() => {
+      run_link(link, wire, (edit ring) => peek_and_search(edit ring, link.delimiter, edit out))
+    })
+
+    (took, found) = time(() => {
+      run_link(link, wire, (edit ring) => read_records(edit ring, link.delimiter, edit out))
+    })
+
+    if found != expected { panic("the two parsers found different records") }
+    (reading, peeking) = (min(reading, took), min(peeking, peeked))
+  }
+
+  reading.float_seconds() / peeking.float_seconds()
+}
+
+// The same, for one call on a ring whose 768 KB of zeros wrap.
+fn time_wrapped_zeros() -> F64 {
+  zeros = List.filled(1_048_576, u8(0))
+  var out = copy zeros, reading = 1h, peeking = 1h
+  for _ in 0..rounds {
+    var ring = Ring.new(zeros.size)
+    _ = ring.write(zeros)
+    ring.discard(786_432)
+    _ = ring.write(zeros[..524_288])
+    (peeked, _) = time(() => peek_and_search(edit ring, start_code, edit out))
+    (took, found) = time(() => read_records(edit ring, start_code, edit out))
+    if found != 0 or ring.count != 786_432 { panic("a record was found among the zeros") }
+    (reading, peeking) = (min(reading, took), min(peeking, peeked))
+  }
+
+  reading.float_seconds() / peeking.float_seconds()
+}
+
+// Prints a measurement, and counts it if it's over its limit.
+fn check(edit failures: Int, name: Str, measured: F64, limit: F64) {
+  verdict = if measured <= limit { "ok" } else { "TOO SLOW" }
+  Console.print("{verdict}: {name}: {measured.to_fixed(2)}, with a limit of {limit}")
+  failures += Int(measured > limit)
+}
+
+fn check_padded_records(edit failures: Int) {
+  check(edit failures, "one call on zeros that wrap, against peeking", time_wrapped_zeros(), 1.0)
+  for delimiter in [start_code, copy "--boundary".bytes] {
+    for (size, burst_size, capacity) in [(2000, 1500, 4096), (500_000, 65_536, 1_048_576)] {
+      link = Link { delimiter, burst_size, capacity }
+      ratio = time_against_peeking(link, List.filled(size, delimiter[0]))
+      check(edit failures, "records of {size} bytes of {delimiter[0]}, against peeking", ratio, 1.0)
+    }
+  }
+}
+
+fn main() -> u8 {
+  var failures = 0
+  check_padded_records(edit failures)
+  if failures == 0 { 0 } else { 1 }
+}
