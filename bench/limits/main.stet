@@ -1,5 +1,6 @@
 // Checks the rules about time in NOTES.md, and exits with 1 if one is broken. test/speed.sh runs it
 // as an optimized build.
+import random
 import ringbuf { Ring }
 
 const start_code: List<u8> = [0, 0, 1]
@@ -100,8 +101,32 @@ fn check_padded_records(edit failures: Int) {
   }
 }
 
+// Draws delimiters, and records that keep starting one and never finish it. The limit leaves
+// room for the losses on long delimiters that README.md names, and for another kind of processor.
+fn check_near_misses(edit failures: Int) {
+  var rng = random.new(1)
+  for _ in 0..40 {
+    // With only two letters, a delimiter often repeats itself, or ends as it began.
+    var delimiter = List.filled_by(rng.between(2, 2 << rng.below(6)), _ => u8('a' + rng.below(2)))
+    unit = copy delimiter[..rng.between(1, min(delimiter.size - 1, 1 << rng.below(3)))]
+    delimiter[rng.between(unit.size, delimiter.size - 1)] = '!'
+
+    (size, burst_size, capacity) = if rng.below(2) == 0 {
+      (2000, 1500, 4096)
+    } else {
+      (40_000, 65_536, 65_536)
+    }
+
+    link = Link { delimiter, burst_size, capacity }
+    ratio = time_against_peeking(link, unit.repeat(size / unit.size))
+    name = "{size} bytes of {unit.utf8_lossy()} before {delimiter.utf8_lossy()}, against peeking"
+    check(edit failures, name, ratio, 2.0)
+  }
+}
+
 fn main() -> u8 {
   var failures = 0
   check_padded_records(edit failures)
+  check_near_misses(edit failures)
   if failures == 0 { 0 } else { 1 }
 }
