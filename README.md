@@ -191,6 +191,7 @@ The source has one design for AVX-512 and a fallback for other processors, and t
 - test/mixed.stet makes a million random calls, and then finds, peeks at offsets and reads records in random streams that end with a closing read, also in a development build. That only runs the fallback.
 - test/vectors.sh makes those calls on the processor's own vectors, with and without AVX-512. It does so in this package's build, and in the build and the release of another project that imports it. If it finds no AVX-512 on the machine, it still runs every build, and then reports itself as skipped.
 - test/portable.sh makes those calls as JavaScript and as Wasm, in a development build and a release of each.
+- test/speed.sh runs bench/limits as an optimized build, with and without AVX-512. It times records that are full of the start of their delimiter against peeking and searching.
 
 To run the million calls on real vectors by hand:
 
@@ -203,7 +204,7 @@ stet build test/mixed.stet --no-avx512 -o tmp/mixed && tmp/mixed  # Without it.
 Three things make it fast:
 - A short request is copied with few or no branches on its size, and a long one by whole cache lines (copying.stet).
 - While the consumer keeps up, a write that's long or near the end of the storage slides the few waiting bytes back to the front. So a large ring that takes long writes only touches its first few pages.
-- A search tests 64 places at a time, where the bytes lie in the storage (searching.stet).
+- A search tests 64 places at a time, where the bytes lie in the storage. At the wrap it only compares the few bytes that a match could span (searching.stet).
 
 These times are from one noisy x86-64 machine. To repeat one, run `stet build bench/serial/main.stet -o tmp/bench && tmp/bench`.
 

@@ -35,7 +35,9 @@ fn find_past_wrap(front: [u8], back: [u8], size: Size, pattern: [u8]) -> Size? {
   require pattern.size > 0, size <= back.size
   claim is_first_match(result, front + back[..size], pattern, max(front.size - pattern.size + 1, 0))
 
-  if find_across(front, back[..size], pattern) is some(at) { return at }
+  // A match that starts in `front` can't reach any further than this.
+  reach = min(size, pattern.size - 1)
+  if find_across(front, back[..reach], pattern) is some(at) { return at }
   front.size + try find_in_piece(back, size, pattern)
 }
 
@@ -90,7 +92,15 @@ fn find_across(front: [u8], back: [u8], pattern: [u8]) -> Size? {
     if matched == pattern.size { return at }
 
     proof matches_in_rest(front + back, at, tail + back, pattern)
-    at += shift_after_mismatch(tail, back, pattern, matched)
+
+    // A match needs the byte that was missing. If that's far off, as it is in a run of padding, the
+    // distance pays for the bytes that were compared.
+    distance = find_byte_or_end(tail, back, matched, pattern[matched]) - matched
+    at += if distance > matched {
+      distance
+    } else {
+      shift_after_mismatch(tail, back, pattern, matched)
+    }
   }
 
   none
@@ -133,6 +143,17 @@ fn shift_after_mismatch(front: [u8], back: [u8], pattern: [u8], matched: Size) -
   }
 
   end - period + 1
+}
+
+// Returns where `byte` first appears at `from` or later, or else where the bytes end.
+fn find_byte_or_end(front: [u8], back: [u8], from: Size, byte: u8) -> Size {
+  require from <= front.size + back.size
+  claim from <= result <= front.size + back.size
+  claim every i in from..result { (front + back)[i] != byte }
+
+  if from >= front.size { return from + back[from - front.size..].find_or_end(byte) }
+  at = from + front[from..].find_or_end(byte)
+  if at < front.size { at } else { at + back.find_or_end(byte) }
 }
 
 fn byte_at(front: [u8], back: [u8], at: Size) -> u8 {
