@@ -169,6 +169,20 @@ test "a record of zeros that wraps ends at the start code that follows it" {
   expect ring.is_empty() and ring.read_position == 524_289
 }
 
+test "the delimiter may change, and bytes may be discarded, while a long record is arriving" {
+  var ring = Ring.new(200_000), out = List.filled(200_000, u8(0))
+  expect ring.write("a;" + "x".repeat(99_998)) == 100_000
+  expect ring.read_record("\r\n", edit out) == :not_yet
+  expect ring.read_record(";", edit out) == :record(length: 1) and out[0] == 'a'
+  expect ring.read_record(";", edit out) == :not_yet
+  expect ring.discard(99_990) == 99_990 and ring.write("\r") == 1
+  expect ring.read_record("\r\n", edit out) == :not_yet
+  expect ring.write("\nhi") == 3
+  expect ring.read_record("\r\n", edit out) == :record(length: 8) and out[..8] == "xxxxxxxx".bytes
+  expect ring.read_record("\r\n", edit out) == :not_yet
+  expect ring.count == 2 and ring.read_position == 100_002
+}
+
 test "a closing read hands over the last record, which has no delimiter" {
   var ring = Ring.new(16), out = [u8('.'); 8]
   expect ring.write("OK\r\nDONE") == 8
@@ -623,6 +637,18 @@ test "a find or a record does little work if its match comes early in a large ri
       expect ring.read_record(delimiter, edit out) == :record(length: 100)
     }
   }
+}
+
+// If each call searched all of the waiting bytes, this would run out of steps.
+test "a million letters that are written one at a time aren't searched afresh after each" {
+  record = List.filled_by(1_000_000, i => u8('a' + i % 26))
+  wire = concat([record, "\r\n"])
+  var ring = Ring.new(wire.size), out = List.filled(record.size, u8(0))
+  for burst in wire.chunks(1) {
+    expect ring.read_record("\r\n", edit out) == :not_yet and ring.write(burst) == 1
+  }
+
+  expect ring.read_record("\r\n", edit out) == :record(length: record.size) and out == record
 }
 
 test "random calls equal moving one byte at a time" (capacity: u16, longest: u16, seed: u32) {

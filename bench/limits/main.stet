@@ -83,11 +83,32 @@ fn time_wrapped_zeros() -> F64 {
   reading.float_seconds() / peeking.float_seconds()
 }
 
+// Returns the seconds that one record of letters takes to pass through a ring that just holds it.
+fn time_long_record(size: Size, burst_size: Size, delimiter: [u8]) -> F64 {
+  record = List.filled_by(size, i => u8('a' + i % 26))
+  wire = concat([record, delimiter])
+  link = Link { delimiter, burst_size, capacity: wire.size }
+  var out = List.filled(size, u8(0))
+  (took, found) = time(() => {
+    run_link(link, wire, (edit ring) => read_records(edit ring, delimiter, edit out))
+  })
+
+  if found != size or out != record { panic("the long record didn't come out whole") }
+  took.float_seconds()
+}
+
 // Prints a measurement, and counts it if it's over its limit.
 fn check(edit failures: Int, name: Str, measured: F64, limit: F64) {
   verdict = if measured <= limit { "ok" } else { "TOO SLOW" }
   Console.print("{verdict}: {name}: {measured.to_fixed(2)}, with a limit of {limit}")
   failures += Int(measured > limit)
+}
+
+fn check_long_records(edit failures: Int) {
+  for (size, burst_size) in [(1_000_000, 1), (16_000_000, 64)] {
+    seconds = time_long_record(size, burst_size, "\r\n")
+    check(edit failures, "{size} letters in bursts of {burst_size}, in seconds", seconds, 1.0)
+  }
 }
 
 fn check_padded_records(edit failures: Int) {
@@ -126,6 +147,7 @@ fn check_near_misses(edit failures: Int) {
 
 fn main() -> u8 {
   var failures = 0
+  check_long_records(edit failures)
   check_padded_records(edit failures)
   check_near_misses(edit failures)
   if failures == 0 { 0 } else { 1 }
