@@ -651,6 +651,35 @@ test "a million letters that are written one at a time aren't searched afresh af
   expect ring.read_record("\r\n", edit out) == :record(length: record.size) and out == record
 }
 
+// Megabytes are waiting, so a call that searched them again would soon run out of steps.
+test "reading a record only works on what's new, with any delimiter of up to 64 bytes" (seed: u32) {
+  var rng = random.new(seed)
+  size = each(1, 64, rng.between(2, 63))
+  var delimiter = List.filled_by(size, _ => u8('a' + rng.below(2)))
+  delimiter[rng.below(size)] = '!'
+  unit = List.filled_by(rng.between(1, 4), _ => u8('a' + rng.below(2)))
+  backlog = unit.repeat((1 << 22) / unit.size)
+
+  // The wrap comes in the backlog, or among the pieces that follow it.
+  var ring = Ring.new(5_000_000), out = List.filled(5_000_000, u8(0))
+  expect ring.write(backlog) == backlog.size
+  ring.start = rng.between(750_000, 750_000 + (4_000_000 >> rng.below(8)))
+  ring.storage.rotate_right(ring.start)
+
+  // The search may have begun with another delimiter.
+  if rng.below(2) == 0 { expect ring.read_record("?", edit out) == :not_yet }
+  for _ in 0..30_000 {
+    expect ring.read_record(delimiter, edit out) == :not_yet
+    _ = ring.write(backlog[..rng.between(0, 8)])
+    _ = ring.read(edit out[..rng.below(3)])
+    ring.discard(rng.below(3))
+  }
+
+  length = ring.count
+  expect ring.write(delimiter) == size
+  expect ring.read_record(delimiter, edit out) == :record(length: length)
+}
+
 test "random calls equal moving one byte at a time" (capacity: u16, longest: u16, seed: u32) {
   var pair = Pair.new(capacity), rng = random.new(seed)
   for _ in 0..40 {
