@@ -25,4 +25,5 @@ None.
 - An offset is a `Size`, from 0 to 2^56, as a discard's length is. It counts from the oldest waiting byte, and so does the offset that a find gives.
 - A record over the limit is dropped whole, even the part that's still to come. Only reading a record starts that, and only reading a record or a closing read stops it. So if a plain read or a discard takes that record's delimiter, the dropping goes on through the next one.
 - While a record is being dropped, each call looks for the delimiter that it's given, even if the dropping began with another. A bad delimiter doesn't stop the dropping.
+- With a delimiter of up to 64 bytes, a record takes time in proportion to its length, however it's cut into writes and wherever it wraps. In a native build, 16,000,000 bytes in bursts of 64 take under a second, and so do 1,000,000 in bursts of 1.
 - Reading records should be no slower than peeking at everything and searching the copy. The two loads where README.md says under Speed that it falls short are accepted.

@@ -91,10 +91,12 @@ A record is the bytes before the first match of the delimiter, and may be empty.
 |-|-|
 | `:record(length)` | A record within the limit was copied to the start of `out`. It and its delimiter were consumed. |
 | `:too_long(dropped, has_ended)` | This many bytes of an overlong record were dropped, including its delimiter if it has ended. Until then, each later call drops more of it, whatever the buffer, and keeps one byte fewer than the delimiter has. |
-| `:not_yet` | There was nothing to hand over or drop, and nothing changed. The ring has room for another byte. |
+| `:not_yet` | There was nothing to hand over or drop, and nothing that you can see changed. The ring has room for another byte. |
 | `:bad_delimiter` | It's empty, or longer than the capacity. Nothing changed. |
 
 Plain reads, peeks and discards still see whatever is waiting, and neither start nor stop the dropping, even if they empty the ring (see [Starting afresh](#starting-afresh)).
+
+With a delimiter of up to 64 bytes, the ring remembers how far it has searched. So a record takes time in proportion to its length, however small the pieces that it arrives in, even if you read or discard between calls. **A longer delimiter is searched for afresh on every call,** and then a record of megabytes that arrives in small pieces can take minutes. You may change the delimiter at any time, but the ring only remembers one, so each change may search the waiting bytes again.
 
 ## When the stream ends
 A device or a file may stop without a final delimiter. Once no more bytes are coming, call `closing_read` until it answers `:not_yet`:
@@ -166,7 +168,7 @@ Of bytes:
 - `is_empty` is true exactly when no bytes are waiting, `is_full` exactly when they fill the capacity, and `free_space` is the capacity less those bytes.
 
 Of records:
-- `read_record` and `closing_read` give each answer exactly as described above. They consume just the record and any delimiter, or just the bytes that they report as dropped. Only `:record` changes `out`, and not past the record.
+- `read_record` and `closing_read` give each answer exactly as described above. They consume just the record and any delimiter, or just the bytes that they report as dropped. Only `:record` changes `out`, and not past the record. What the ring remembers of earlier searches never changes an answer.
 - Neither hands over the rest of an overlong record that's being dropped. Only `read_record` starts that dropping, and only these two calls stop it.
 - Unless the delimiter is bad, the ring has room for another byte after either call. So a loop that writes and reads records always gets to the end of the stream (proved.stet).
 - However a stream is cut into writes, you get the records that you'd get by splitting all of it and leaving out the overlong ones. If you finish with closing reads, any bytes after the last delimiter count as one more record, and each overlong record is reported as ended exactly once, in its place among the others. This is for one delimiter and buffer length, with no plain read or discard in between (proved.stet).
@@ -177,9 +179,9 @@ Of copying:
 - A write may move the waiting bytes to the front of the storage, but only if there are 4,096 or fewer. That counts as one of its two slices.
 
 The source has one design for AVX-512 and a fallback for other processors, and the proofs cover both. They stop here:
-- Nothing is proved about how long a call takes, including all that's under Speed. Tests check that a short write, read, peek or discard is quick on a large ring, that a search stops at an early match, and that one search for a long pattern doesn't take quadratic time. But `read_record` searches the waiting bytes afresh on every call, so a record of many megabytes that arrives in small pieces can take minutes.
+- Nothing is proved about how long a call takes, including all that's under Speed. Tests check that a short write, read, peek or discard is quick on a large ring, that a search stops at an early match, that one search for a long pattern doesn't take quadratic time, and that `read_record` doesn't search a long record again as each piece arrives.
 - A slice is one call of a copying function in copying.stet. Each is proved to copy the right bytes, but not to do it in few moves, and a short one may touch up to 128 bytes of the storage.
-- An extra copy made without those functions wouldn't be counted. package.stet stops the other modules from calling `copy_from` or `copy_items`, but not from copying in a loop.
+- An extra copy made without those functions wouldn't be counted. package.stet stops the other modules from calling `copy_from` or `copy_items`, but not from copying in a loop, as bookmark.stet does to remember a delimiter.
 - Allocating and freeing are checked in this package's own native build. To check yours, put `claim never allocates` and `claim never frees` on the function that uses the ring. In JavaScript the calls give the same answers, but do allocate.
 - The machine code that's built from this source is only tested.
 
@@ -191,7 +193,7 @@ The source has one design for AVX-512 and a fallback for other processors, and t
 - test/mixed.stet makes a million random calls, and then finds, peeks at offsets and reads records in random streams that end with a closing read, also in a development build. That only runs the fallback.
 - test/vectors.sh makes those calls on the processor's own vectors, with and without AVX-512. It does so in this package's build, and in the build and the release of another project that imports it. If it finds no AVX-512 on the machine, it still runs every build, and then reports itself as skipped.
 - test/portable.sh makes those calls as JavaScript and as Wasm, in a development build and a release of each.
-- test/speed.sh runs bench/limits as an optimized build, with and without AVX-512. It times records that are full of the start of their delimiter against peeking and searching.
+- test/speed.sh runs bench/limits as an optimized build, with and without AVX-512. It checks that records of 1 MB and 16 MB take under a second in bursts of 1 and 64, and times records that are full of the start of their delimiter against peeking and searching.
 
 To run the million calls on real vectors by hand:
 
@@ -201,10 +203,11 @@ stet build test/mixed.stet --no-avx512 -o tmp/mixed && tmp/mixed  # Without it.
 ```
 
 ## Speed
-Three things make it fast:
+Four things make it fast:
 - A short request is copied with few or no branches on its size, and a long one by whole cache lines (copying.stet).
 - While the consumer keeps up, a write that's long or near the end of the storage slides the few waiting bytes back to the front. So a large ring that takes long writes only touches its first few pages.
 - A search tests 64 places at a time, where the bytes lie in the storage. At the wrap it only compares the few bytes that a match could span (searching.stet).
+- `read_record` carries on from where its last search stopped (bookmark.stet).
 
 These times are from one noisy x86-64 machine. To repeat one, run `stet build bench/serial/main.stet -o tmp/bench && tmp/bench`.
 

@@ -8,6 +8,7 @@
 
 pub module
 
+import ./bookmark { Bookmark }
 import ./copying { max_short_size, row_size }
 import ./searching
 
@@ -26,16 +27,20 @@ const min_slide_ratio = 16
 //
 // `is_dropping` says that `read_record` has dropped the start of an overlong record, and that
 // neither its delimiter nor a closing read has ended it yet.
+//
+// `bookmark` is how far `read_record` has searched the waiting bytes. It never changes an answer.
 pub type Ring {
   storage: List<u8>,
   start: Size,
   pub readonly read_position: Size,
   pub readonly count: Size,
   is_dropping: Bool = false,
+  bookmark: Bookmark = Bookmark.new(),
 }
   where count <= storage.size,
     start < storage.size or start == 0,
     read_position < storage.size or read_position == 0
+  claim @bookmark.is_true_of((@storage[@start..] + @storage[..@start])[..@count])
   claim every pub method { @capacity() == (old self).capacity() }
   claim every pub method except [read_record, closing_read] { @is_dropping == old @is_dropping }
 
@@ -182,9 +187,11 @@ pub inline fn Ring.read(edit self, edit out: [u8]) -> Size {
   rows_end = @start + max_short_size
   if out.size <= max_short_size and out.size <= @count and rows_end < @storage.size {
     copying.copy_from_rows(edit out, @storage[@start..rows_end])
-    @start += out.size
+    proof @bookmark.holds_of_rest(@contents(), out.size)
     @read_position = @position_after(@read_position, out.size)
+    @start += out.size
     @count -= out.size
+    @bookmark.consume(out.size)
     return out.size
   }
 
@@ -269,9 +276,11 @@ pub inline fn Ring.discard(edit self, length: Size) -> ignorable Size {
   claim never frees
 
   dropped = min(length, @count)
-  @start = @position_after(@start, dropped)
+  proof @bookmark.holds_of_rest(@contents(), dropped)
   @read_position = @position_after(@read_position, dropped)
+  @start = @position_after(@start, dropped)
   @count -= dropped
+  @bookmark.consume(dropped)
   dropped
 }
 
@@ -292,7 +301,7 @@ pub inline fn Ring.find(self, pattern: [u8], offset: Size = 0) -> Size? {
 
   if pattern.is_empty() or pattern.size > @count - offset { return none }
 
-  // `read_record` passes a constant 0, and so doesn't wait for the arithmetic.
+  // `read_record` usually passes a constant 0, and so doesn't wait for the arithmetic.
   position = if offset == 0 { @start } else { @position_after(@start, offset) }
   proof searching.matches_in_rest(
     @contents(),
@@ -335,7 +344,8 @@ pub inline fn Ring.read_record(edit self, delimiter: [u8], edit out: [u8]) -> Re
       and out == waiting[..length] + (old out)[length..]
     :too_long(dropped, has_ended) =>
       @contents() == waiting[dropped..] and @is_dropping != has_ended and out == old out
-    :not_yet | :bad_delimiter => identical(self, old self) and out == old out
+    :not_yet => identical(self, Ring { ..old self, bookmark: @bookmark }) and out == old out
+    :bad_delimiter => identical(self, old self) and out == old out
   }
 
   // The link can't stall: either there's room, or the call made some.
@@ -355,7 +365,8 @@ pub inline fn Ring.read_record(edit self, delimiter: [u8], edit out: [u8]) -> Re
   if delimiter.is_empty() or delimiter.size > @capacity() { return :bad_delimiter }
 
   limit = @record_limit(delimiter, out)
-  if @find(delimiter) is some(length) {
+  found = if @bookmark.is_set() { @resume_search(delimiter) } else { @find(delimiter) }
+  if found is some(length) {
     if @is_dropping or length > limit {
       @is_dropping = false
       return :too_long(dropped: @discard(length + delimiter.size), has_ended: true)
@@ -367,8 +378,11 @@ pub inline fn Ring.read_record(edit self, delimiter: [u8], edit out: [u8]) -> Re
   }
 
   // The newest bytes may be the start of a delimiter. Those before them are surely in the record.
-  known = @count - (delimiter.size - 1)
-  if known <= if @is_dropping { 0 } else { limit } { return :not_yet }
+  known = max(@count - (delimiter.size - 1), 0)
+  if known <= if @is_dropping { 0 } else { limit } {
+    @bookmark.set(delimiter, known)
+    return :not_yet
+  }
 
   @is_dropping = true
   :too_long(dropped: @discard(known), has_ended: false)
@@ -438,6 +452,12 @@ pub fn Ring.closing_read(edit self, delimiter: [u8], edit out: [u8]) -> RecordAn
   }
 
   if @is_empty() { :not_yet } else { :record(length: @read(edit out)) }
+}
+
+// This is kept out of `read_record`, where an offset that isn't a constant 0 made short records 12%
+// slower.
+fn Ring.resume_search(self, delimiter: [u8]) -> Size? {
+  @find(delimiter, @bookmark.offset_for(delimiter))
 }
 
 // The length of the longest record that can be handed over.

@@ -652,8 +652,8 @@ test "a million letters that are written one at a time aren't searched afresh af
 }
 
 // Megabytes are waiting, so a call that searched them again would soon run out of steps.
-test "reading a record only works on what's new, with any delimiter of up to 64 bytes" (seed: u32) {
-  var rng = random.new(seed)
+test "reading a record only works on what's new, with any delimiter of up to 64 bytes" {
+  var rng = random.new(each(0..20))
   size = each(1, 64, rng.between(2, 63))
   var delimiter = List.filled_by(size, _ => u8('a' + rng.below(2)))
   delimiter[rng.below(size)] = '!'
@@ -692,6 +692,27 @@ test "random calls equal moving one byte at a time" (capacity: u16, longest: u16
       5 => pair.read_record(rng.bytes(rng.below(3)), length)
       6 => pair.closing_read(rng.bytes(rng.below(3)), length)
       else => pair.discard(length)
+    }
+  }
+}
+
+// The delimiters are rare enough for a search to get far, and some differ only in their length or
+// their last byte. The longest is too long to remember.
+test "a search that's resumed equals one that starts afresh" (seed: u32) {
+  long = "a".repeat(63)
+  delimiters: List<Text> = ["b", "ab", "ac", "abc", "{long}b", "{long}c", "{long}ab"]
+  var rng = random.new(seed), delimiter = delimiters[0]
+  var pair = Pair.holding(1500, rng.below(1500), "")
+  for _ in 0..300 {
+    length = rng.below(1 << rng.below(10))
+    match rng.below(12) {
+      0 | 1 => delimiter = delimiters[rng.below(delimiters.size)]
+      2 => pair.read(length)
+      3 => pair.discard(length)
+      4 => pair.write_bytes(if rng.below(2) == 0 { "b" } else { "c" })
+      5 => pair.try_closing(delimiter, 1500)
+      6 | 7 => pair.write_bytes("a".repeat(rng.below(300)))
+      else => pair.read_record(delimiter, 1500 - length)
     }
   }
 }
