@@ -1,7 +1,7 @@
 # Notes
 
 ## Open questions
-None.
+- You accepted a native loss of 30% with delimiters of 4 bytes or more. Without AVX-512, a backlog of short lines loses more than that, and a caller's plain `stet build` loses even with CR LF (README.md, Speed). Is that accepted too?
 
 ## Rules that must always hold
 1. My bytes come out in the order they went in, and none is lost, repeated or overwritten.
@@ -26,4 +26,5 @@ None.
 - A record over the limit is dropped whole, even the part that's still to come. Only reading a record starts that, and only reading a record or a closing read stops it. So if a plain read or a discard takes that record's delimiter, the dropping goes on through the next one.
 - While a record is being dropped, each call looks for the delimiter that it's given, even if the dropping began with another. A bad delimiter doesn't stop the dropping.
 - With a delimiter of up to 64 bytes, a record takes time in proportion to its length, however it's cut into writes and wherever it wraps. In a native build, 16,000,000 bytes in bursts of 64 take under a second, and so do 1,000,000 in bursts of 1.
-- Reading records should be no slower than peeking at everything and searching the copy. The two loads where README.md says under Speed that it falls short are accepted.
+- Reading records should be no slower than peeking at everything and searching the copy. That includes records that are full of the delimiter's first byte. The losses that README.md lists under Speed are accepted: tiny records, long delimiters, about 30% in a native build with delimiters of 4 bytes or more, and about 1.6 times in other builds.
+- In JavaScript, a backlog of short lines is read 4 times slower than by peeking and searching. The aim is 1.5 times, but not at the cost of slowing any native build.

@@ -240,9 +240,18 @@ bench/records times `read_record` against a parser that peeks at everything afte
 | 80 | 1 | 256 | 1.5 times faster | 1.4 times faster |
 | 80 | 64 | 256 | The same | The same |
 | 80 | 64 | 4,096 | 1.1 times faster | The same |
-| 80 | 4,096 | 4,096 | 1.1 times faster | About 5% slower |
-| 2,000 | 64 | 4,096 | 1.5 times faster | 1.1 times faster |
+| 80 | 4,096 | 4,096 | 1.1 times faster | About 10% slower |
+| 2,000 | 64 | 4,096 | 2 times faster | 1.8 times faster |
 | 2,000 | 65,536 | 65,536 | 1.2 times faster | 1.1 times faster |
-| 8 | 4,096 | 4,096 | 1.7 times slower | 2.4 times slower |
+| 8 | 4,096 | 4,096 | 1.8 times slower | 2.6 times slower |
 
-So it loses on a large backlog of tiny records, by 5 to 10 ns for each. That parser copies hundreds of them at once, and `read_record` has to copy each by itself. It can also lose while the waiting bytes wrap, if the delimiter is long and the data is full of its first byte, by up to about 15 ns for each byte of the delimiter.
+Records that are full of their delimiter's first byte, such as zeros before `00 00 01` or dashes before `--boundary`, are read 1.1 to 2.5 times faster than by that parser.
+
+These are the loads where `read_record` loses to it:
+- **A large backlog of tiny records,** by 5 to 10 ns for each in a native build. That parser copies hundreds of them at once, and `read_record` has to copy each by itself. With records of up to 8 bytes, it's 2 times slower in Wasm and 10 times slower in JavaScript.
+- **A delimiter of 4 bytes or more,** on short records or XML, by up to about 30% in a native build. On a backlog of lines without AVX-512, it's 40% in a release, and 90% in your program's plain `stet build`, which also loses 60% there with CR LF.
+- **A long delimiter whose first few bytes the data keeps repeating,** by up to about 15 ns for each byte of the delimiter, when a search crosses the wrap.
+- **A backlog of ordinary lines in JavaScript, which is 4 times slower.** With `--js --release`, 1 MB of lines of up to 80 bytes, in bursts of up to 4,096 through a ring of 4,096, takes 12 ms against 3 ms. Plain loops would cut that to 1.4 times, but this package can't tell JavaScript from your program's plain `stet build`, where they'd double the time. Wasm takes about 1 ms, so use that if you can.
+- **Other loads in JavaScript or Wasm,** such as records of a few hundred bytes, by up to about 1.6 times.
+
+To time another target, run `stet run bench/records/main.stet --js --release`, or the same with `--wasm`.
