@@ -53,8 +53,6 @@ pub inline fn Bookmark.consume(edit self, length: Size) {
 pub proof fn Bookmark.holds_of_rest(self, bytes: [u8], length: Size) {
   require length <= bytes.size, @is_true_of(bytes)
   claim Bookmark { ..self, offset: max(@offset - length, 0) }.is_true_of(bytes[length..])
-
-  searching.matches_in_rest(bytes, length, bytes[length..], @pattern[..@pattern_size])
 }
 
 fn Bookmark.is_for(self, pattern: [u8]) -> Bool { @pattern[..@pattern_size] == pattern }
