@@ -105,7 +105,7 @@ pub inline fn Ring.write(edit self, bytes: [u8]) -> Size {
   claim @contents() == (old self).contents() + bytes[..result]
   claim @read_position == old @read_position
 
-  // The waiting bytes stay where they are, unless there are few. This is the limit that NOTES.md
+  // The waiting bytes stay where they are, unless there are few. This is the limit that README.md
   // promises, so it's written out, and doesn't follow a change to `max_slide_size`.
   claim @start == old @start or old @count <= 4096
   claim before copying.slide_to_front(_, _, size) { size <= 4096 }
