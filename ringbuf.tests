@@ -327,6 +327,88 @@ test "a discard of everything and then closing reads start afresh, as the README
   expect ring.read_record(delimiter, edit out) == :record(length: 2) and out[..] == "OK..".bytes
 }
 
+test "a copy of a ring drops a record by itself, and a closing read only stops its own dropping" {
+  var ring = Ring.new(16), out = [u8('.'); 4]
+  expect ring.write("toolong") == 7
+  expect ring.read_record("\n", edit out) == :too_long(dropped: 7, has_ended: false)
+  var closed = copy ring
+  expect closed.closing_read("\n", edit out) == :too_long(dropped: 0, has_ended: true)
+  expect closed.write("OK\n") == 3 and ring.write("OK\n") == 3
+  expect closed.read_record("\n", edit out) == :record(length: 2) and out[..] == "OK..".bytes
+  expect ring.read_record("\n", edit out) == :too_long(dropped: 3, has_ended: true)
+}
+
+test "an empty buffer takes only empty records" {
+  var ring = Ring.new(8), out = List<u8>()
+  expect ring.write("\na\n\n") == 4
+  expect ring.read_record("\n", edit out) == :record(length: 0)
+  expect ring.read_record("\n", edit out) == :too_long(dropped: 2, has_ended: true)
+  expect ring.read_record("\n", edit out) == :record(length: 0)
+  expect ring.read_record("\n", edit out) == :not_yet and ring.read_position == 4
+}
+
+test "a ring that only holds its delimiter takes only empty records" {
+  var ring = Ring.new(2), out = [u8('.'); 4]
+  expect ring.write("a\r") == 2
+  expect ring.read_record("\r\n", edit out) == :too_long(dropped: 1, has_ended: false)
+  expect ring.read_record("\r\n", edit out) == :not_yet
+  expect ring.write("\n") == 1
+  expect ring.read_record("\r\n", edit out) == :too_long(dropped: 2, has_ended: true)
+  expect ring.write("\r\n") == 2
+  expect ring.read_record("\r\n", edit out) == :record(length: 0)
+  expect ring.is_empty() and ring.read_position == 1
+}
+
+test "closing reads don't let one delimiter overlap the next" {
+  var ring = Ring.new(16), out = [u8('.'); 8]
+  expect ring.write("xaaaaay") == 7
+  expect ring.closing_read("aa", edit out) == :record(length: 1) and out[0] == 'x'
+  expect ring.closing_read("aa", edit out) == :record(length: 0)
+  expect ring.closing_read("aa", edit out) == :record(length: 2) and out[..2] == "ay".bytes
+  expect ring.closing_read("aa", edit out) == :not_yet and ring.read_position == 7
+}
+
+test "a delimiter that's too long to remember is still found" {
+  var ring = Ring.new(1000), out = [u8('.'); 1000]
+  delimiter = "a".repeat(64) + "b"
+  expect ring.write("a".repeat(500)) == 500
+  expect ring.read_record(delimiter, edit out) == :not_yet
+  expect ring.write("b") == 1
+  expect ring.read_record(delimiter, edit out) == :record(length: 436)
+  expect out[..436] == "a".repeat(436).bytes and ring.is_empty() and ring.read_position == 501
+}
+
+test "a search for one delimiter doesn't hide another of the same length" {
+  var ring = Ring.new(1000), out = [u8('.'); 1000]
+  filler = "x".repeat(300)
+  expect ring.write("{filler}ac{filler}") == 602
+  expect ring.read_record("ab", edit out) == :not_yet
+  expect ring.find("ac") == 300
+  expect ring.read_record("ac", edit out) == :record(length: 300) and out[..300] == filler.bytes
+  expect ring.count == 300 and ring.read_position == 302
+}
+
+test "a shorter buffer makes a record overlong, even if it was searched already" {
+  var ring = Ring.new(1000), out = [u8('.'); 400]
+  expect ring.write("x".repeat(400)) == 400
+  expect ring.read_record("\n", edit out) == :not_yet
+  expect ring.read_record("\n", edit out[..399]) == :too_long(dropped: 400, has_ended: false)
+  expect ring.write("y\nOK\n") == 5
+  expect ring.read_record("\n", edit out) == :too_long(dropped: 2, has_ended: true)
+  expect ring.read_record("\n", edit out) == :record(length: 2) and out[..2] == "OK".bytes
+  expect ring.read_record("\n", edit out) == :not_yet and ring.read_position == 405
+}
+
+test "a closing read ends an overlong record at its own delimiter" {
+  var ring = Ring.new(16), out = [u8('.'); 4]
+  expect ring.write("toolong") == 7
+  expect ring.read_record("\n", edit out) == :too_long(dropped: 7, has_ended: false)
+  expect ring.write("z;hi") == 4
+  expect ring.closing_read(";", edit out) == :too_long(dropped: 2, has_ended: true)
+  expect ring.closing_read(";", edit out) == :record(length: 2) and out[..] == "hi..".bytes
+  expect ring.closing_read(";", edit out) == :not_yet and ring.read_position == 11
+}
+
 test "the bytes that were read or discarded are the first that were accepted" {
   var ring = Ring.new(5)
   traffic = proved.make_calls(edit ring, [
