@@ -362,30 +362,22 @@ pub inline fn Ring.read_record(edit self, delimiter: [u8], edit out: [u8]) -> Re
   claim never allocates
   claim never frees
 
-  if delimiter.is_empty() or delimiter.size > @capacity() { return :bad_delimiter }
+  if @is_bad_delimiter(delimiter) { return :bad_delimiter }
 
   limit = @record_limit(delimiter, out)
-  found = if @bookmark.is_set() { @resume_search(delimiter) } else { @find(delimiter) }
-  if found is some(length) {
-    if @is_dropping or length > limit {
-      @is_dropping = false
-      return :too_long(dropped: @discard(length + delimiter.size), has_ended: true)
-    }
-
-    _ = @read(edit out[..length])
-    @discard(delimiter.size)
-    return :record(length: length)
+  if @find_delimiter(delimiter) is some(length) {
+    return @end_record(length, delimiter.size, limit, edit out)
   }
 
   // The newest bytes may be the start of a delimiter. Those before them are surely in the record.
   known = max(@count - (delimiter.size - 1), 0)
-  if known <= if @is_dropping { 0 } else { limit } {
-    @bookmark.set(delimiter, known)
-    return :not_yet
+  if @is_overlong(known, limit) and known > 0 {
+    @is_dropping = true
+    return :too_long(dropped: @discard(known), has_ended: false)
   }
 
-  @is_dropping = true
-  :too_long(dropped: @discard(known), has_ended: false)
+  @bookmark.set(delimiter, known)
+  :not_yet
 }
 
 // Like `read_record`, but for when no more bytes are coming, so those after the last delimiter are
@@ -436,33 +428,60 @@ pub fn Ring.closing_read(edit self, delimiter: [u8], edit out: [u8]) -> RecordAn
   claim never allocates
   claim never frees
 
-  // Only these two answers mean that the delimiter is good, and isn't waiting.
-  answer = @read_record(delimiter, edit out)
-  already_dropped = match answer {
-    :not_yet => 0
-    :too_long(dropped, false) => dropped
-    else => return answer
+  if @is_bad_delimiter(delimiter) { return :bad_delimiter }
+
+  limit = @record_limit(delimiter, out)
+  if @find_delimiter(delimiter) is some(length) {
+    return @end_record(length, delimiter.size, limit, edit out)
   }
 
-  // What's left of a record that was being dropped is still overlong, even if that's nothing.
-  is_overlong = @is_dropping or @count > @record_limit(delimiter, out)
-  @is_dropping = false
-  if is_overlong {
-    return :too_long(dropped: already_dropped + @discard(@count), has_ended: true)
+  // The waiting bytes are the last record. One that's being dropped has to end even if none of it
+  // is left.
+  if @is_empty() and not @is_dropping { return :not_yet }
+  @end_record(@count, 0, limit, edit out)
+}
+
+// Hands over the record in the oldest `length` bytes, or drops it if it's overlong. Either way, it
+// consumes the record and the `delimiter_size` bytes after it.
+inline fn Ring.end_record(
+  edit self,
+  length: Size,
+  delimiter_size: Size,
+  limit: Int,
+  edit out: [u8],
+) -> RecordAnswer {
+  proved require length + delimiter_size <= @count, limit <= out.size
+
+  if @is_overlong(length, limit) {
+    @is_dropping = false
+    return :too_long(dropped: @discard(length + delimiter_size), has_ended: true)
   }
 
-  if @is_empty() { :not_yet } else { :record(length: @read(edit out)) }
+  _ = @read(edit out[..length])
+  @discard(delimiter_size)
+  :record(length: length)
 }
 
-// This is kept out of `read_record`, where an offset that isn't a constant 0 made short records 12%
-// slower.
-fn Ring.resume_search(self, delimiter: [u8]) -> Size? {
-  @find(delimiter, @bookmark.offset_for(delimiter))
-}
+// Whether the oldest record is overlong, given that `length` of the waiting bytes are part of it.
+// Once its start has been dropped, it's overlong however little of it is left.
+fn Ring.is_overlong(self, length: Size, limit: Int) -> Bool { @is_dropping or length > limit }
 
 // The length of the longest record that can be handed over.
 fn Ring.record_limit(self, delimiter: [u8], out: [u8]) -> Int {
   min(out.size, @capacity() - delimiter.size)
+}
+
+fn Ring.is_bad_delimiter(self, delimiter: [u8]) -> Bool {
+  delimiter.is_empty() or delimiter.size > @capacity()
+}
+
+inline fn Ring.find_delimiter(self, delimiter: [u8]) -> Size? {
+  if @bookmark.is_set() { @resume_search(delimiter) } else { @find(delimiter) }
+}
+
+// This isn't inlined, since an offset that isn't a constant 0 made short records 12% slower.
+fn Ring.resume_search(self, delimiter: [u8]) -> Size? {
+  @find(delimiter, @bookmark.offset_for(delimiter))
 }
 
 // Returns the position that's `offset` bytes past `position`. That's less than two laps from the
