@@ -317,36 +317,18 @@ pub inline fn Ring.find(self, pattern: [u8], offset: Size = 0) -> Size? {
 // A record has to fit in `out`, and in the ring along with its delimiter. A longer one is dropped
 // whole, which takes several calls if it's still arriving. Only a `:record` changes `out`.
 pub inline fn Ring.read_record(edit self, delimiter: [u8], edit out: [u8]) -> RecordAnswer {
-  spec waiting = (old self).contents()
-  spec max_length = min(old out.size, old @capacity() - delimiter.size)
-  spec is_bad = delimiter.size == 0 or delimiter.size > old @capacity()
-  spec is_overlong = old @is_dropping or waiting.size >= max_length + delimiter.size
+  spec before = old self
+  spec buffer_size = old out.size
+  spec known = before.count - (delimiter.size - 1)
 
-  // Which answer it gives.
-  claim if is_bad {
-    result is :bad_delimiter
-  } else if waiting.find_bytes(delimiter) is some(at) {
-    if at <= max_length and not old @is_dropping {
-      result is :record(length) and length == at
-    } else {
-      result is :too_long(dropped, true) and dropped == at + delimiter.size
-    }
-  } else if is_overlong and waiting.size >= delimiter.size {
-    result is :too_long(dropped, false) and dropped == waiting.size - (delimiter.size - 1)
-  } else {
-    result is :not_yet
+  claim result == match before.shared_answer(delimiter, buffer_size) {
+    some(answer) => answer
+    none if known <= 0 or before.can_hand_over(known, delimiter, buffer_size) => :not_yet
+    none => :too_long(dropped: known, has_ended: false)
   }
 
-  // What each answer means. Every byte that's consumed is reported.
-  claim match result {
-    :record(length) => @contents() == waiting[length + delimiter.size..]
-      and not @is_dropping
-      and out == waiting[..length] + (old out)[length..]
-    :too_long(dropped, has_ended) =>
-      @contents() == waiting[dropped..] and @is_dropping != has_ended and out == old out
-    :not_yet => identical(self, Ring { ..old self, bookmark: @bookmark }) and out == old out
-    :bad_delimiter => identical(self, old self) and out == old out
-  }
+  claim @is_left_by(result, before, delimiter)
+  claim out == before.buffer_after(result, old out)
 
   // The link can't stall: either there's room, or the call made some.
   claim if result is not :bad_delimiter { not @is_full() }
@@ -383,39 +365,21 @@ pub inline fn Ring.read_record(edit self, delimiter: [u8], edit out: [u8]) -> Re
 // Like `read_record`, but for when no more bytes are coming, so those after the last delimiter are
 // a record too. Call it until it answers `:not_yet`, which leaves the ring ready for a new stream.
 pub fn Ring.closing_read(edit self, delimiter: [u8], edit out: [u8]) -> RecordAnswer {
-  spec waiting = (old self).contents()
-  spec max_length = min(old out.size, old @capacity() - delimiter.size)
-  spec is_bad = delimiter.size == 0 or delimiter.size > old @capacity()
+  spec before = old self
+  spec buffer_size = old out.size
 
-  // Which answer it gives, and what's left waiting.
-  claim if is_bad {
-    result is :bad_delimiter and identical(self, old self)
-  } else if waiting.find_bytes(delimiter) is some(at) {
-    @contents() == waiting[at + delimiter.size..]
-      and if at <= max_length and not old @is_dropping {
-        result is :record(length) and length == at
-      } else {
-        result is :too_long(dropped, true) and dropped == at + delimiter.size
-      }
-  } else {
-    @is_empty()
-      and if waiting.size == 0 and not old @is_dropping {
-        result is :not_yet
-      } else if waiting.size <= max_length and not old @is_dropping {
-        result is :record(length) and length == waiting.size
-      } else {
-        result is :too_long(dropped, true) and dropped == waiting.size
-      }
+  claim result == match before.shared_answer(delimiter, buffer_size) {
+    some(answer) => answer
+    none if before.count == 0 and not before.is_dropping => :not_yet
+    none if before.can_hand_over(before.count, delimiter, buffer_size) =>
+      :record(length: before.count)
+    none => :too_long(dropped: before.count, has_ended: true)
   }
 
-  claim out
-    == if result is :record(length) { waiting[..length] + (old out)[length..] } else { old out }
-  claim if result is not :bad_delimiter { not @is_dropping and not @is_full() }
+  claim @is_left_by(result, before, delimiter)
+  claim out == before.buffer_after(result, old out)
 
-  // No part of an overlong record is handed over, and nothing is left to spoil the next stream.
-  claim if old @is_dropping { result is not :record(_) }
-  claim if result is :not_yet { @is_empty() and not @is_dropping }
-
+  claim if result is not :bad_delimiter { not @is_full() }
   claim @read_position == (old @read_position + old @count - @count) % max(@capacity(), 1)
   claim @storage == old @storage
   claim copying.slices_copied() <= if result is :record(_) { 2 } else { 0 }
@@ -502,3 +466,41 @@ pub spec fn Ring.contents(self) -> [u8] {
 
 // Whether an overlong record has been partly dropped, and hasn't ended. Only claims can call this.
 pub spec fn Ring.is_dropping_a_record(self) -> Bool { @is_dropping }
+
+// The rest is what `read_record` and `closing_read` both claim. It checks their code, so it mustn't
+// call their helpers.
+
+// The answer that both give if the delimiter is bad, or if a whole one is waiting. Otherwise it's
+// none, and each has a rule of its own.
+spec fn Ring.shared_answer(self, delimiter: [u8], buffer_size: Int) -> RecordAnswer? {
+  if delimiter.size == 0 or delimiter.size > @capacity() { return :bad_delimiter }
+
+  length = try @contents().find_bytes(delimiter)
+  if @can_hand_over(length, delimiter, buffer_size) { return :record(length: length) }
+  :too_long(dropped: length + delimiter.size, has_ended: true)
+}
+
+// Whether the oldest `length` bytes fit the limit, and are no part of a record being dropped.
+spec fn Ring.can_hand_over(self, length: Int, delimiter: [u8], buffer_size: Int) -> Bool {
+  length <= buffer_size and length + delimiter.size <= @capacity() and not @is_dropping
+}
+
+// Whether this is the ring that a call leaves, if it was made on `before` and gave this answer.
+// Every byte that's consumed is reported.
+spec fn Ring.is_left_by(self, answer: RecordAnswer, before: Ring, delimiter: [u8]) -> Bool {
+  waiting = before.contents()
+  match answer {
+    // Only a stream's last record has no delimiter after it.
+    :record(length) =>
+      @contents() == waiting[min(length + delimiter.size, waiting.size)..] and not @is_dropping
+    :too_long(dropped, has_ended) =>
+      dropped <= waiting.size and @contents() == waiting[dropped..] and @is_dropping != has_ended
+    :not_yet => identical(self, Ring { ..before, bookmark: @bookmark })
+    :bad_delimiter => identical(self, before)
+  }
+}
+
+// What `buffer` holds after a call on this ring gives this answer.
+spec fn Ring.buffer_after(self, answer: RecordAnswer, buffer: [u8]) -> [u8] {
+  if answer is :record(length) { @contents()[..length] + buffer[length..] } else { buffer }
+}
