@@ -3,8 +3,11 @@
 // The storage wraps around, so a request may fall partly at its end and partly at its start. Each
 // call copies at most those two slices, and only `Ring.new` allocates.
 //
-// Each public call is inlined, and handles the usual requests itself: those that can be met in full
-// from one slice, and are either short or aligned. It leaves the rest to `write_any` or `peek_any`.
+// The calls on bytes come first. `write`, `read` and `peek` are inlined, and have fast paths for
+// short or aligned requests that fit in one slice. `write_any` and `peek_any` handle the others.
+//
+// Then come `read_record` and `closing_read`, which use those calls to cut the bytes into records
+// at a delimiter, and to drop any that's too long. The spec functions that claims use are last.
 
 pub module
 
@@ -187,6 +190,9 @@ pub inline fn Ring.read(edit self, edit out: [u8]) -> Size {
   rows_end = @start + max_short_size
   if out.size <= max_short_size and out.size <= @count and rows_end < @storage.size {
     copying.copy_from_rows(edit out, @storage[@start..rows_end])
+
+    // This repeats `discard` for speed. Here the bytes are known to be waiting and not to wrap, and
+    // testing that again takes up to 3% more instructions. Sharing a helper was no better.
     proof @bookmark.holds_of_rest(@contents(), out.size)
     @read_position = @position_after(@read_position, out.size)
     @start += out.size
