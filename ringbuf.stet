@@ -359,13 +359,13 @@ pub inline fn Ring.read_record(edit self, delimiter: [u8], edit out: [u8]) -> Re
 
   // The newest bytes may be the start of a delimiter. Those before them are surely in the record.
   known = max(@count - (delimiter.size - 1), 0)
-  if @is_overlong(known, limit) and known > 0 {
-    @is_dropping = true
-    return :too_long(dropped: @discard(known), has_ended: false)
+  if not @is_overlong(known, limit) or known == 0 {
+    @bookmark.set(delimiter, known)
+    return :not_yet
   }
 
-  @bookmark.set(delimiter, known)
-  :not_yet
+  @is_dropping = true
+  :too_long(dropped: @discard(known), has_ended: false)
 }
 
 // Like `read_record`, but for when no more bytes are coming, so those after the last delimiter are
@@ -434,14 +434,16 @@ inline fn Ring.end_record(
 
 // Whether the oldest record is overlong, given that `length` of the waiting bytes are part of it.
 // Once its start has been dropped, it's overlong however little of it is left.
-fn Ring.is_overlong(self, length: Size, limit: Int) -> Bool { @is_dropping or length > limit }
+inline fn Ring.is_overlong(self, length: Size, limit: Int) -> Bool {
+  @is_dropping or length > limit
+}
 
 // The length of the longest record that can be handed over.
 fn Ring.record_limit(self, delimiter: [u8], out: [u8]) -> Int {
   min(out.size, @capacity() - delimiter.size)
 }
 
-fn Ring.is_bad_delimiter(self, delimiter: [u8]) -> Bool {
+inline fn Ring.is_bad_delimiter(self, delimiter: [u8]) -> Bool {
   delimiter.is_empty() or delimiter.size > @capacity()
 }
 
