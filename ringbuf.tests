@@ -1,5 +1,5 @@
 import random
-import ./proved
+import ./laws/comparison
 import ./plain { PlainRing }
 
 test "a new ring is empty" {
@@ -409,63 +409,11 @@ test "a closing read ends an overlong record at its own delimiter" {
   expect ring.closing_read(";", edit out) == :not_yet and ring.read_position == 11
 }
 
-test "the bytes that were read or discarded are the first that were accepted" {
-  var ring = Ring.new(5)
-  traffic = proved.make_calls(edit ring, [
-    :write(copy "abcdef".bytes),
-    :peek(3),
-    :discard(2),
-    :write(copy "ghi".bytes),
-    :read(4),
-    :discard(1 << 56),
-    :write(copy "jk".bytes),
-  ])
-
-  expect traffic.accepted == "abcdeghjk".bytes and traffic.consumed == "abcdegh".bytes
-  expect ring.count == 2 and ring.read_position == 2
-}
-
-fn shown(records: [List<u8>?]) -> List<Text> {
-  records.map(record => record?.utf8_lossy() else "(overlong)")
-}
-
-test "a link hands over the records that fit, whenever they're read" {
-  var ring = Ring.new(8), out = [u8(0); 4]
-  calls: List<proved.LinkCall> = each([], [:write(3), :write(8), :read_record, :write(1)])
-  records = proved.run_link(
-    edit ring,
-    "ab\r\nmuch too long\r\n\r\nabcd\r\nx",
-    calls,
-    "\r\n",
-    edit out,
-    closes: false,
-  )
-  expect shown(records) == ["ab", "(overlong)", "", "abcd"] and ring.count == 1
-}
-
-test "a link that closes hands over its last record too, unless that's overlong" {
-  var ring = Ring.new(8), out = [u8(0); 4]
-  calls: List<proved.LinkCall> = each([], [:write(3), :write(8), :read_record, :write(1)])
-  first = proved.run_link(edit ring, "ab\r\nmuch too long", calls, "\r\n", edit out, closes: true)
-  second = proved.run_link(edit ring, "cd\r\nef\r", calls, "\r\n", edit out, closes: true)
-  expect shown(first + second) == ["ab", "(overlong)", "cd", "ef\r"]
-}
-
-test "a link that's reopened gives the same records as a new one" {
-  var ring = Ring.new(8), old_out = [u8(0); 2], out = [u8(0); 4]
-  unfinished = each("", "a", "a\r", "a\r\nb", "too long")
-  expect ring.write(unfinished) == unfinished.size
-  _ = ring.read_record("\r\n", edit old_out)
-  (reopened, fresh) =
-    proved.reopen_link(edit ring, "\r\n", edit old_out, "cd;ef", [], ";", edit out, closes: true)
-  expect reopened == fresh and shown(fresh) == ["cd", "ef"]
-}
-
 // A ring and a plain one. Each method makes the same call on both, and expects the same outcome.
 type Pair { ring: Ring, plain: PlainRing, rng: random.Rng }
 
 fn Pair.new(capacity: Size) -> Pair {
-  (ring, plain) = proved.make_both(capacity)
+  (ring, plain) = comparison.make_both(capacity)
   Pair { ring, plain, rng: random.new(capacity) }
 }
 
@@ -496,46 +444,45 @@ fn Pair.move_to(edit self, start: Size) {
 fn Pair.write(edit self, length: Size) { @write_bytes(@rng.bytes(length)) }
 
 fn Pair.write_bytes(edit self, bytes: [u8]) {
-  (accepted, expected) = proved.write_to_both(edit @ring, edit @plain, bytes)
+  (accepted, expected) = comparison.write_to_both(edit @ring, edit @plain, bytes)
   expect accepted == expected
   @expect_alike()
 }
 
 fn Pair.read(edit self, length: Size) {
   var out = @rng.bytes(length), plain_out = copy out
-  (moved, expected) = proved.read_from_both(edit @ring, edit @plain, edit out, edit plain_out)
+  (moved, expected) = comparison.read_from_both(edit @ring, edit @plain, edit out, edit plain_out)
   expect moved == expected and out == plain_out
   @expect_alike()
 }
 
 fn Pair.peek(edit self, length: Size) {
   var out = @rng.bytes(length), plain_out = copy out
-  (copied, expected) = proved.peek_at_both(@ring, @plain, edit out, edit plain_out)
+  (copied, expected) = comparison.peek_in_both(@ring, @plain, edit out, edit plain_out)
   expect copied == expected and out == plain_out
 }
 
 fn Pair.peek_at(edit self, offset: Size, length: Size) {
   var out = @rng.bytes(length), plain_out = copy out
-  (copied, expected) =
-    proved.peek_at_offset_in_both(@ring, @plain, offset, edit out, edit plain_out)
+  (copied, expected) = comparison.peek_at_in_both(@ring, @plain, offset, edit out, edit plain_out)
   expect copied == expected and out == plain_out
 }
 
 fn Pair.discard(edit self, length: Size) {
-  (dropped, expected) = proved.discard_from_both(edit @ring, edit @plain, length)
+  (dropped, expected) = comparison.discard_from_both(edit @ring, edit @plain, length)
   expect dropped == expected
   @expect_alike()
 }
 
 fn Pair.find(self, pattern: [u8], offset: Size) {
-  (found, expected) = proved.find_in_both(@ring, @plain, pattern, offset)
+  (found, expected) = comparison.find_in_both(@ring, @plain, pattern, offset)
   expect found == expected
 }
 
 fn Pair.read_record(edit self, delimiter: [u8], length: Size) {
   var out = @rng.bytes(length), plain_out = copy out
   (answer, expected) =
-    proved.read_record_from_both(edit @ring, edit @plain, delimiter, edit out, edit plain_out)
+    comparison.read_record_from_both(edit @ring, edit @plain, delimiter, edit out, edit plain_out)
   expect answer == expected and out == plain_out
   @expect_alike()
 }
@@ -549,7 +496,7 @@ fn Pair.try_closing(self, delimiter: [u8], length: Size) {
 fn Pair.closing_read(edit self, delimiter: [u8], length: Size) {
   var out = @rng.bytes(length), plain_out = copy out
   (answer, expected) =
-    proved.closing_read_from_both(edit @ring, edit @plain, delimiter, edit out, edit plain_out)
+    comparison.closing_read_from_both(edit @ring, edit @plain, delimiter, edit out, edit plain_out)
   expect answer == expected and out == plain_out
   @expect_alike()
 }
