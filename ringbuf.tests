@@ -2,6 +2,24 @@ import random
 import ./laws/comparison
 import ./plain { PlainRing }
 
+// Says that the waiting bytes are the `count` at `start` in the storage, whatever is there. It's
+// the only place where a test sets a ring's fields.
+//
+// The bookmark was about other bytes, so it's cleared. A new one says nothing, so it's true of any.
+pub fn set_waiting(edit ring: Ring, start: Size, count: Size) {
+  ring.bookmark = Bookmark.new()
+  ring.start = start
+  ring.count = count
+}
+
+// Moves the waiting bytes to `start` in the storage. Calls can't always get them there, since a
+// write may slide them back.
+pub fn move_waiting(edit ring: Ring, start: Size) {
+  ring.storage.rotate_left(ring.start)
+  ring.storage.rotate_right(start)
+  set_waiting(edit ring, start, ring.count)
+}
+
 test "a new ring is empty" {
   ring = Ring.new(5)
   expect ring.capacity() == 5 and ring.count == 0 and ring.free_space() == 5
@@ -17,7 +35,8 @@ test "a write accepts only what fits" {
 }
 
 test "a write carries on at the start of the storage" {
-  var ring = Ring { storage: copy "...a.".bytes, start: 3, read_position: 3, count: 1 }
+  var ring = Ring.new(5)
+  expect ring.write("...a") == 4 and ring.discard(3) == 3
   expect ring.write("bcd") == 3
   expect ring.storage == "cd.ab".bytes and ring.read_position == 3 and ring.count == 4
 }
@@ -31,8 +50,9 @@ test "a read returns only what's waiting, and leaves the rest of the buffer alon
 }
 
 test "a read carries on at the start of the storage" {
-  var ring = Ring { storage: copy "cd.ab".bytes, start: 3, read_position: 3, count: 4 }
-  var out = [u8(0); 3]
+  var ring = Ring.new(5), out = [u8(0); 3]
+  expect ring.write("...ab") == 5 and ring.discard(3) == 3 and ring.write("cd") == 2
+  expect ring.storage == "cd.ab".bytes
   expect ring.read(edit out) == 3 and out[..] == "abc".bytes
   expect ring.read_position == 1 and ring.count == 1
 }
@@ -423,7 +443,7 @@ fn Pair.at(capacity: Size, read_position: Size, start: Size, count: Size) -> Pai
   pair.write(read_position)
   pair.discard(read_position)
   pair.write(count)
-  pair.move_to(start)
+  move_waiting(edit pair.ring, start)
   pair
 }
 
@@ -431,14 +451,8 @@ fn Pair.at(capacity: Size, read_position: Size, start: Size, count: Size) -> Pai
 fn Pair.holding(capacity: Size, start: Size, bytes: [u8]) -> Pair {
   var pair = Pair.at(capacity, start, start, 0)
   pair.write_bytes(bytes)
-  pair.move_to(start)
+  move_waiting(edit pair.ring, start)
   pair
-}
-
-fn Pair.move_to(edit self, start: Size) {
-  @ring.storage.rotate_left(@ring.start)
-  @ring.storage.rotate_right(start)
-  @ring.start = start
 }
 
 fn Pair.write(edit self, length: Size) { @write_bytes(@rng.bytes(length)) }
@@ -639,8 +653,7 @@ test "a short call does little work on a large ring" {
     for count in [0, 200, capacity / 2 - 1, capacity - 200] {
       for length in [1, 100, 200] {
         for _ in 0..5000 {
-          ring.start = start
-          ring.count = count
+          set_waiting(edit ring, start, count)
           expect ring.write(bytes[..length]) == length
           expect ring.peek(edit bytes[..length]) == length
           expect ring.peek_at(count, edit bytes[..length]) == length
@@ -654,14 +667,15 @@ test "a short call does little work on a large ring" {
 
 test "a find or a record does little work if its match comes early in a large ring" {
   capacity = 1 << 22
-  var ring = Ring.new(capacity), out = [u8(0); 200]
   delimiter = each("\r\n", "\r\nEND")
+  var bytes = List.filled(capacity, u8(0)), out = [u8(0); 200]
+  for i, byte in delimiter.bytes { bytes[100 + i] = byte }
   for start in [0, capacity / 2, capacity - 101, capacity - 1] {
-    ring.storage.fill(0)
-    for i, byte in delimiter.bytes { ring.storage[(start + 100 + i) % capacity] = byte }
+    var ring = Ring.new(capacity)
+    expect ring.write(bytes) == capacity
+    move_waiting(edit ring, start)
     for _ in 0..50_000 {
-      ring.start = start
-      ring.count = capacity
+      set_waiting(edit ring, start, capacity)
       expect ring.find(delimiter, 1) == 100
       expect ring.read_record(delimiter, edit out) == :record(length: 100)
     }
@@ -692,8 +706,7 @@ test "reading a record only works on what's new, with any delimiter of up to 64 
   // The wrap comes in the backlog, or among the pieces that follow it.
   var ring = Ring.new(5_000_000), out = List.filled(5_000_000, u8(0))
   expect ring.write(backlog) == backlog.size
-  ring.start = rng.between(750_000, 750_000 + (4_000_000 >> rng.below(8)))
-  ring.storage.rotate_right(ring.start)
+  move_waiting(edit ring, rng.between(750_000, 750_000 + (4_000_000 >> rng.below(8))))
 
   // The search may have begun with another delimiter.
   if rng.below(2) == 0 { expect ring.read_record("?", edit out) == :not_yet }
