@@ -1,6 +1,4 @@
-import random
-import ./laws/comparison
-import ./plain { PlainRing }
+import ./tests/pair { Pair }
 
 // Says that the waiting bytes are the `count` at `start` in the storage, whatever is there. It's
 // the only place where a test sets a ring's fields.
@@ -19,6 +17,9 @@ pub fn move_waiting(edit ring: Ring, start: Size) {
   ring.storage.rotate_right(start)
   set_waiting(edit ring, start, ring.count)
 }
+
+// `is_dropping_a_record` is only for claims.
+pub fn is_dropping(ring: Ring) -> Bool { ring.is_dropping }
 
 test "a new ring is empty" {
   ring = Ring.new(5)
@@ -429,191 +430,6 @@ test "a closing read ends an overlong record at its own delimiter" {
   expect ring.closing_read(";", edit out) == :not_yet and ring.read_position == 11
 }
 
-// A ring and a plain one. Each method makes the same call on both, and expects the same outcome.
-type Pair { ring: Ring, plain: PlainRing, rng: random.Rng }
-
-fn Pair.new(capacity: Size) -> Pair {
-  (ring, plain) = comparison.make_both(capacity)
-  Pair { ring, plain, rng: random.new(capacity) }
-}
-
-// Returns rings that hold `count` bytes, which the real one has at `start` in its storage.
-fn Pair.at(capacity: Size, read_position: Size, start: Size, count: Size) -> Pair {
-  var pair = Pair.new(capacity)
-  pair.write(read_position)
-  pair.discard(read_position)
-  pair.write(count)
-  move_waiting(edit pair.ring, start)
-  pair
-}
-
-// Returns rings that hold these bytes, which both have at `start` in their storage.
-fn Pair.holding(capacity: Size, start: Size, bytes: [u8]) -> Pair {
-  var pair = Pair.at(capacity, start, start, 0)
-  pair.write_bytes(bytes)
-  move_waiting(edit pair.ring, start)
-  pair
-}
-
-fn Pair.write(edit self, length: Size) { @write_bytes(@rng.bytes(length)) }
-
-fn Pair.write_bytes(edit self, bytes: [u8]) {
-  (accepted, expected) = comparison.write_to_both(edit @ring, edit @plain, bytes)
-  expect accepted == expected
-  @expect_alike()
-}
-
-fn Pair.read(edit self, length: Size) {
-  var out = @rng.bytes(length), plain_out = copy out
-  (moved, expected) = comparison.read_from_both(edit @ring, edit @plain, edit out, edit plain_out)
-  expect moved == expected and out == plain_out
-  @expect_alike()
-}
-
-fn Pair.peek(edit self, length: Size) {
-  var out = @rng.bytes(length), plain_out = copy out
-  (copied, expected) = comparison.peek_in_both(@ring, @plain, edit out, edit plain_out)
-  expect copied == expected and out == plain_out
-}
-
-fn Pair.peek_at(edit self, offset: Size, length: Size) {
-  var out = @rng.bytes(length), plain_out = copy out
-  (copied, expected) = comparison.peek_at_in_both(@ring, @plain, offset, edit out, edit plain_out)
-  expect copied == expected and out == plain_out
-}
-
-fn Pair.discard(edit self, length: Size) {
-  (dropped, expected) = comparison.discard_from_both(edit @ring, edit @plain, length)
-  expect dropped == expected
-  @expect_alike()
-}
-
-fn Pair.find(self, pattern: [u8], offset: Size) {
-  (found, expected) = comparison.find_in_both(@ring, @plain, pattern, offset)
-  expect found == expected
-}
-
-fn Pair.read_record(edit self, delimiter: [u8], length: Size) {
-  var out = @rng.bytes(length), plain_out = copy out
-  (answer, expected) =
-    comparison.read_record_from_both(edit @ring, edit @plain, delimiter, edit out, edit plain_out)
-  expect answer == expected and out == plain_out
-  @expect_alike()
-}
-
-// Makes a closing read on a copy of the rings.
-fn Pair.try_closing(self, delimiter: [u8], length: Size) {
-  var closed = copy self
-  closed.closing_read(delimiter, length)
-}
-
-fn Pair.closing_read(edit self, delimiter: [u8], length: Size) {
-  var out = @rng.bytes(length), plain_out = copy out
-  (answer, expected) =
-    comparison.closing_read_from_both(edit @ring, edit @plain, delimiter, edit out, edit plain_out)
-  expect answer == expected and out == plain_out
-  @expect_alike()
-}
-
-fn Pair.expect_alike(edit self) {
-  expect @ring.is_dropping == @plain.is_dropping
-  expect @ring.read_position == @plain.read_position and @ring.count == @plain.count
-  @peek(@plain.count)
-}
-
-fn Pair.try_each_call(self, length: Size) {
-  var written = copy self, taken = copy self, discarded = copy self
-  written.write(length)
-  taken.peek(length)
-  for offset in [0, 1, 2, 3, 4, 5, 6, 7, 64] { taken.peek_at(offset, length) }
-  taken.read(length)
-  discarded.discard(length)
-}
-
-test "in every state of a small ring, each call equals moving one byte at a time" {
-  for capacity in 0..=6 {
-    for read_position in 0..max(capacity, 1) {
-      for start in 0..max(capacity, 1) {
-        for count in 0..=capacity {
-          pair = Pair.at(capacity, read_position, start, count)
-          for length in 0..=7 { pair.try_each_call(length) }
-        }
-      }
-    }
-  }
-}
-
-// Every word of a's and b's, up to this size. With only two letters, matches often overlap.
-fn words_up_to(max_size: Size) -> List<List<u8>> {
-  var words = List<List<u8>>()
-  for size in 0..=max_size {
-    for bits in 0..1 << size {
-      words.push(List.filled_by(size, i => u8('a' + ((bits >> i) & 1))))
-    }
-  }
-
-  words
-}
-
-test "in every state of a small ring, a find equals comparing one byte at a time" {
-  patterns = words_up_to(5)
-  for capacity in 0..=6 {
-    for start in 0..max(capacity, 1) {
-      for waiting in words_up_to(capacity) {
-        pair = Pair.holding(capacity, start, waiting)
-        for pattern in patterns {
-          for offset in 0..=waiting.size + 1 { pair.find(pattern, offset) }
-        }
-      }
-    }
-  }
-}
-
-test "in every state of a small ring, a record or a closing read equals doing it one byte at a time" {
-  delimiters = words_up_to(3)
-  for capacity in 0..=5 {
-    for start in 0..max(capacity, 1) {
-      for waiting in words_up_to(capacity) {
-        pair = Pair.holding(capacity, start, waiting)
-        for delimiter in delimiters {
-          for length in 0..=capacity {
-            // The first call may start the dropping, which the others then have to carry on.
-            var reader = copy pair
-            for _ in 0..3 {
-              reader.try_closing(delimiter, length)
-              reader.read_record(delimiter, length)
-              reader.try_closing(delimiter, length)
-              reader.write_bytes(waiting[waiting.size / 2..])
-            }
-          }
-        }
-      }
-    }
-  }
-}
-
-test "at the limits of a short request, each call equals moving one byte at a time" {
-  capacity = 200
-  for start in [0, 71, 72, 73, 135, 136, 137, 198, 199] {
-    for count in [0, 1, 63, 64, 65, 127, 128, 129, 135, 136, 137, 199, 200] {
-      pair = Pair.at(capacity, 150, start, count)
-      for length in [0, 1, 2, 3, 4, 15, 16, 63, 64, 65, 127, 128, 129] {
-        pair.try_each_call(length)
-      }
-    }
-  }
-}
-
-test "each long call equals moving one byte at a time, whether or not it's aligned" {
-  capacity = 1024
-  for start in [0, 1, 64, 767, 768, 960] {
-    for count in [0, 1, 64, 255, 256, 257, 768, 1024] {
-      pair = Pair.at(capacity, 900, start, count)
-      for length in [129, 255, 256, 257, 1024, 1025] { pair.try_each_call(length) }
-    }
-  }
-}
-
 test "a consumer that keeps up keeps a large ring within its first pages" {
   var ring = Ring.new(100_000), out = [u8(0); 700], sent = 0
   while sent < 3 * ring.capacity() {
@@ -642,210 +458,4 @@ test "a write slides only a few bytes that don't wrap, and a caller can't tell" 
     pair.write(capacity)
     pair.read(capacity)
   }
-}
-
-// No claim limits a call's work. If these calls each made a pass over the storage, or over the
-// waiting bytes, the test would run out of steps.
-test "a short call does little work on a large ring" {
-  capacity = 1 << 22
-  var ring = Ring.new(capacity), bytes = [u8(1); 200]
-  for start in [0, 1, capacity / 2, capacity - 1] {
-    for count in [0, 200, capacity / 2 - 1, capacity - 200] {
-      for length in [1, 100, 200] {
-        for _ in 0..5000 {
-          set_waiting(edit ring, start, count)
-          expect ring.write(bytes[..length]) == length
-          expect ring.peek(edit bytes[..length]) == length
-          expect ring.peek_at(count, edit bytes[..length]) == length
-          expect ring.read(edit bytes[..length]) == length
-          expect ring.discard(length) == min(length, count)
-        }
-      }
-    }
-  }
-}
-
-test "a find or a record does little work if its match comes early in a large ring" {
-  capacity = 1 << 22
-  delimiter = each("\r\n", "\r\nEND")
-  var bytes = List.filled(capacity, u8(0)), out = [u8(0); 200]
-  for i, byte in delimiter.bytes { bytes[100 + i] = byte }
-  for start in [0, capacity / 2, capacity - 101, capacity - 1] {
-    var ring = Ring.new(capacity)
-    expect ring.write(bytes) == capacity
-    move_waiting(edit ring, start)
-    for _ in 0..50_000 {
-      set_waiting(edit ring, start, capacity)
-      expect ring.find(delimiter, 1) == 100
-      expect ring.read_record(delimiter, edit out) == :record(length: 100)
-    }
-  }
-}
-
-// If each call searched all of the waiting bytes, this would run out of steps.
-test "a million letters that are written one at a time aren't searched afresh after each" {
-  record = List.filled_by(1_000_000, i => u8('a' + i % 26))
-  wire = concat([record, "\r\n"])
-  var ring = Ring.new(wire.size), out = List.filled(record.size, u8(0))
-  for burst in wire.chunks(1) {
-    expect ring.read_record("\r\n", edit out) == :not_yet and ring.write(burst) == 1
-  }
-
-  expect ring.read_record("\r\n", edit out) == :record(length: record.size) and out == record
-}
-
-// Megabytes are waiting, so a call that searched them again would soon run out of steps.
-test "reading a record only works on what's new, with any delimiter of up to 64 bytes" {
-  var rng = random.new(each(0..20))
-  size = each(1, 64, rng.between(2, 63))
-  var delimiter = List.filled_by(size, _ => u8('a' + rng.below(2)))
-  delimiter[rng.below(size)] = '!'
-  unit = List.filled_by(rng.between(1, 4), _ => u8('a' + rng.below(2)))
-  backlog = unit.repeat((1 << 22) / unit.size)
-
-  // The wrap comes in the backlog, or among the pieces that follow it.
-  var ring = Ring.new(5_000_000), out = List.filled(5_000_000, u8(0))
-  expect ring.write(backlog) == backlog.size
-  move_waiting(edit ring, rng.between(750_000, 750_000 + (4_000_000 >> rng.below(8))))
-
-  // The search may have begun with another delimiter.
-  if rng.below(2) == 0 { expect ring.read_record("?", edit out) == :not_yet }
-  for _ in 0..30_000 {
-    expect ring.read_record(delimiter, edit out) == :not_yet
-    _ = ring.write(backlog[..rng.between(0, 8)])
-    _ = ring.read(edit out[..rng.below(3)])
-    ring.discard(rng.below(3))
-  }
-
-  length = ring.count
-  expect ring.write(delimiter) == size
-  expect ring.read_record(delimiter, edit out) == :record(length: length)
-}
-
-test "random calls equal moving one byte at a time" (capacity: u16, longest: u16, seed: u32) {
-  var pair = Pair.new(capacity), rng = random.new(seed)
-  for _ in 0..40 {
-    length = rng.between(0, longest >> rng.below(12))
-    match rng.below(8) {
-      0 | 1 => pair.write(length)
-      2 => pair.read(length)
-      3 => pair.peek(length)
-      4 => pair.peek_at(rng.between(0, pair.ring.count + 1), length)
-      5 => pair.read_record(rng.bytes(rng.below(3)), length)
-      6 => pair.closing_read(rng.bytes(rng.below(3)), length)
-      else => pair.discard(length)
-    }
-  }
-}
-
-// The delimiters are rare enough for a search to get far, and some differ only in their length or
-// their last byte. The longest is too long to remember.
-test "a search that's resumed equals one that starts afresh" (seed: u32) {
-  long = "a".repeat(63)
-  delimiters: List<Text> = ["b", "ab", "ac", "abc", "{long}b", "{long}c", "{long}ab"]
-  var rng = random.new(seed), delimiter = delimiters[0]
-  var pair = Pair.holding(1500, rng.below(1500), "")
-  for _ in 0..300 {
-    length = rng.below(1 << rng.below(10))
-    match rng.below(12) {
-      0 | 1 => delimiter = delimiters[rng.below(delimiters.size)]
-      2 => pair.read(length)
-      3 => pair.discard(length)
-      4 => pair.write_bytes(if rng.below(2) == 0 { "b" } else { "c" })
-      5 => pair.try_closing(delimiter, 1500)
-      6 | 7 => pair.write_bytes("a".repeat(rng.below(300)))
-      else => pair.read_record(delimiter, 1500 - length)
-    }
-  }
-}
-
-type Step = write(List<u8>) | read(u8) | peek(u8) | discard(u8)
-
-// The model knows nothing of positions or wrapping.
-test "it behaves like a list with a limit on its size" (capacity: u8, steps: List<Step>) {
-  var ring = Ring.new(capacity), model = List<u8>()
-  for step in steps {
-    match step {
-      :write(bytes) => {
-        fitting = bytes.first_items(capacity - model.size)
-        expect ring.write(bytes) == fitting.size
-        model.extend(fitting)
-      }
-      :read(length) => {
-        var out = List.filled(length, u8(0))
-        moved = ring.read(edit out)
-        expect out[..moved] == model.first_items(length)
-        model.remove_range(0, moved)
-      }
-      :peek(length) => {
-        var out = List.filled(length, u8(0))
-        copied = ring.peek(edit out)
-        expect out[..copied] == model.first_items(length)
-      }
-      :discard(length) => {
-        dropped = ring.discard(length)
-        expect dropped == model.first_items(length).size
-        model.remove_range(0, dropped)
-      }
-    }
-
-    expect ring.count == model.size and ring.free_space() == capacity - model.size
-    expect ring.is_empty() == model.is_empty() and ring.is_full() == (model.size == capacity)
-  }
-}
-
-// The model splits the whole stream at once, and knows nothing of rings, bursts or dropping.
-test "the records are the same however the stream is cut, and wherever it wraps" (seed: u32) {
-  var rng = random.new(seed)
-  letters = rng.between(2, 5)
-  delimiter = List.filled_by(rng.between(1, 4), _ => u8('a' + rng.below(letters)))
-  stream = List.filled_by(600, _ => u8('a' + rng.below(letters)))
-  var ring = Ring.new(delimiter.size + rng.below(1 << rng.below(9)))
-  var out = List.filled(rng.below(1 << rng.below(9)), u8(0))
-
-  var expected = List<List<u8>>(), overlong = 0, rest = stream[..]
-  while rest.cut_bytes(delimiter) is (record, some(after)) {
-    fits = record.size <= out.size and record.size + delimiter.size <= ring.capacity()
-    if fits { expected.push(copy record) } else { overlong += 1 }
-    rest = after
-  }
-
-  var records = List<List<u8>>(), ended = 0, sent = 0, reported = 0
-  longest_burst = 1 << rng.below(9)
-  while sent < stream.size {
-    accepted = ring.write(stream[sent..].first_items(rng.between(1, longest_burst)))
-    expect accepted > 0
-    sent += accepted
-    loop {
-      match ring.read_record(delimiter, edit out) {
-        :record(length) => {
-          records.push(copy out[..length])
-          reported += length + delimiter.size
-        }
-        :too_long(dropped, has_ended) => {
-          reported += dropped
-          ended += Int(has_ended)
-        }
-        :not_yet | :bad_delimiter => break
-      }
-    }
-
-    expect reported + ring.count == sent
-  }
-
-  expect records == expected and ended == overlong
-
-  // The stream ends, so what's after its last delimiter is a record too.
-  limit = min(out.size, ring.capacity() - delimiter.size)
-  waiting = ring.count
-  answer = ring.closing_read(delimiter, edit out)
-  if rest.is_empty() {
-    expect answer == :not_yet
-  } else if rest.size <= limit {
-    expect answer == :record(length: rest.size) and out[..rest.size] == rest
-  } else {
-    expect answer == :too_long(dropped: waiting, has_ended: true)
-  }
-
-  expect ring.is_empty() and not ring.is_dropping
 }
