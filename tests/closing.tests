@@ -92,32 +92,16 @@ test "the last record's limit leaves room for a delimiter, though it has none" {
 
 // A record that was already being dropped.
 
-test "a closing read doesn't hand over the tail of an overlong record" {
+test "the tail of an overlong last record isn't handed over, and ends only once" {
   var ring = Ring.new(16), out = [u8('.'); 4]
   expect ring.write("abcdefg") == 7
   expect ring.read_record("\r\n", edit out) == :too_long(dropped: 6, has_ended: false)
+  if each(false, true) { expect ring.read_record("\r\n", edit out) == :not_yet }
   tail = each("", "hi")
   expect ring.write(tail) == tail.size
   expect ring.closing_read("\r\n", edit out) == :too_long(dropped: 1 + tail.size, has_ended: true)
   expect ring.closing_read("\r\n", edit out) == :not_yet and out[..] == "....".bytes
   expect ring.write("ok\r\n") == 4 and ring.read_record("\r\n", edit out) == :record(length: 2)
-}
-
-test "an overlong last record with a byte still waiting ends only once" {
-  var ring = Ring.new(16), out = [u8('.'); 4]
-  expect ring.write("toolong") == 7
-  expect ring.read_record("\r\n", edit out) == :too_long(dropped: 6, has_ended: false)
-  expect ring.read_record("\r\n", edit out) == :not_yet
-  expect ring.closing_read("\r\n", edit out) == :too_long(dropped: 1, has_ended: true)
-  expect ring.closing_read("\r\n", edit out) == :not_yet
-}
-
-test "a closing read stops the dropping even if nothing is waiting" {
-  var ring = Ring.new(16), out = [u8('.'); 4]
-  expect ring.write("abcde") == 5
-  expect ring.read_record("\n", edit out) == :too_long(dropped: 5, has_ended: false)
-  expect ring.closing_read("\n", edit out) == :too_long(dropped: 0, has_ended: true)
-  expect ring.write("ok\n") == 3 and ring.read_record("\n", edit out) == :record(length: 2)
 }
 
 test "an overlong last record is reported as ended, even if all of it was dropped already" {
