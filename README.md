@@ -193,7 +193,7 @@ The source has one design for AVX-512 and a fallback for other processors, and t
 - test/mixed.stet makes a million random calls, and then finds, peeks at offsets and reads records in random streams that end with a closing read, also in a development build. That only runs the fallback.
 - test/vectors.sh makes those calls on the processor's own vectors, with and without AVX-512. It does so in this package's build, and in the build and the release of another project that imports it. If it finds no AVX-512 on the machine, it still runs every build, and then reports itself as skipped.
 - test/portable.sh makes those calls as JavaScript and as Wasm, in a development build and a release of each.
-- test/speed.sh runs bench/limits as an optimized build, with and without AVX-512. It checks that records of 1 MB and 16 MB take under a second in bursts of 1 and 64, and times records that are full of the start of their delimiter against peeking and searching.
+- test/speed.sh runs test/speed/main.stet as an optimized build, with and without AVX-512. It checks that records of 1 MB and 16 MB take under a second in bursts of 1 and 64, and times records that are full of the start of their delimiter against peeking and searching.
 
 To run the million calls on real vectors by hand:
 
