@@ -1,3 +1,5 @@
+import ../parsers { Tally }
+
 test "both parsers see every record that's on the wire" {
   for load in loads {
     wire = random_records(load)
@@ -7,6 +9,8 @@ test "both parsers see every record that's on the wire" {
       rest = after
     }
 
-    expect read_records(load, wire) == expected and peek_and_search(load, wire) == expected
+    var out = List.filled(load.capacity, u8(0))
+    expect Parser.read_records.parse_wire(load, wire, edit out[..load.max_record_size]) == expected
+    expect Parser.peek_and_search.parse_wire(load, wire, edit out) == expected
   }
 }

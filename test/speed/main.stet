@@ -2,99 +2,77 @@
 // as an optimized build.
 import random
 import ringbuf { Ring }
+import /bench/parsers { Load, Parser, Tally }
 
 const start_code: List<u8> = [0, 0, 1]
 
 // Each time is the best of this many runs, taken in turns, so that a busy machine doesn't matter.
 const rounds = 100
 
-data Link { delimiter: List<u8>, burst_size: Size, capacity: Size }
+data Run { took: Duration, tally: Tally }
 
-// Writes the wire to a ring in bursts. Returns how many bytes the parser found in records.
-inline fn run_link(link: Link, wire: [u8], parse: fn(edit Ring) -> Int) -> Int {
-  var ring = Ring.new(link.capacity), sent = 0, found = 0
-  while sent < wire.size {
-    sent += ring.write(wire[sent..].first_items(link.burst_size))
-    found += parse(edit ring)
-  }
-
-  found
-}
-
-fn read_records(edit ring: Ring, delimiter: [u8], edit out: [u8]) -> Int {
-  var found = 0
-  while ring.read_record(delimiter, edit out) is :record(length) { found += length }
-  found
-}
-
-fn peek_and_search(edit ring: Ring, delimiter: [u8], edit out: [u8]) -> Int {
-  waiting = ring.peek(edit out)
-  var found = 0, used = 0
-  while out[used..waiting].find_bytes(delimiter) is some(length) {
-    found += length
-    used += length + delimiter.size
-  }
-
-  ring.discard(used)
-  found
-}
-
-inline fn time(work: fn() -> Int) -> (Duration, Int) {
+inline fn time(work: fn() -> Tally) -> Run {
   start = Clock.monotonic()
-  found = work()
-  (Clock.monotonic() - start, found)
+  tally = work()
+  Run { took: Clock.monotonic() - start, tally }
 }
 
 // Returns the time that reading records takes, over the time that peeking and searching does.
-fn time_against_peeking(link: Link, record: [u8]) -> F64 {
-  wire = concat([record, link.delimiter]).repeat(max((1 << 20) / record.size, 8))
-  var out = List.filled(link.capacity, u8(0)), reading = 1h, peeking = 1h
+inline fn time_against_peeking(run: fn(Parser) -> Run) -> F64 {
+  var reading = 1h, peeking = 1h
   for _ in 0..rounds {
-    (peeked, expected) = time(() => {
-      run_link(link, wire, (edit ring) => peek_and_search(edit ring, link.delimiter, edit out))
-    })
-
-    (took, found) = time(() => {
-      run_link(link, wire, (edit ring) => read_records(edit ring, link.delimiter, edit out))
-    })
-
-    if found != expected { panic("the two parsers found different records") }
-    (reading, peeking) = (min(reading, took), min(peeking, peeked))
+    peeked = run(:peek_and_search)
+    read = run(:read_records)
+    if read.tally != peeked.tally { panic("the two parsers found different records") }
+    (reading, peeking) = (min(reading, read.took), min(peeking, peeked.took))
   }
 
   reading.float_seconds() / peeking.float_seconds()
 }
 
-// The same, for one call on a ring whose 768 KB of zeros wrap.
+// Returns that ratio for records that repeat `unit` as often as the load allows.
+fn time_repeated(load: Load, unit: [u8]) -> F64 {
+  record = unit.repeat(load.max_record_size / unit.size)
+  wire = concat([record, load.delimiter]).repeat(max((1 << 20) / record.size, 8))
+  var out = List.filled(load.capacity, u8(0))
+  time_against_peeking(parser => time(() => parser.parse_wire(load, wire, edit out)))
+}
+
+// Returns that ratio for one call on a ring whose 768 KB of zeros wrap.
 fn time_wrapped_zeros() -> F64 {
   zeros = List.filled(1_048_576, u8(0))
-  var out = copy zeros, reading = 1h, peeking = 1h
-  for _ in 0..rounds {
-    var ring = Ring.new(zeros.size)
+  var out = copy zeros
+  time_against_peeking(parser => {
+    var ring = Ring.new(zeros.size), tally = Tally {}
     _ = ring.write(zeros)
     ring.discard(786_432)
     _ = ring.write(zeros[..524_288])
-    (peeked, _) = time(() => peek_and_search(edit ring, start_code, edit out))
-    (took, found) = time(() => read_records(edit ring, start_code, edit out))
-    if found != 0 or ring.count != 786_432 { panic("a record was found among the zeros") }
-    (reading, peeking) = (min(reading, took), min(peeking, peeked))
-  }
+    run = time(() => {
+      parser.parse_waiting(edit ring, start_code, edit out, edit tally)
+      tally
+    })
 
-  reading.float_seconds() / peeking.float_seconds()
+    if tally.records != 0 or ring.count != 786_432 { panic("a record was found among the zeros") }
+    run
+  })
 }
 
 // Returns the seconds that one record of letters takes to pass through a ring that just holds it.
 fn time_long_record(size: Size, burst_size: Size, delimiter: [u8]) -> F64 {
   record = List.filled_by(size, i => u8('a' + i % 26))
   wire = concat([record, delimiter])
-  link = Link { delimiter, burst_size, capacity: wire.size }
-  var out = List.filled(size, u8(0))
-  (took, found) = time(() => {
-    run_link(link, wire, (edit ring) => read_records(edit ring, delimiter, edit out))
-  })
+  load = Load {
+    delimiter,
+    max_record_size: size,
+    bursts: :exactly(burst_size),
+    capacity: wire.size,
+  }
 
-  if found != size or out != record { panic("the long record didn't come out whole") }
-  took.float_seconds()
+  var out = List.filled(size, u8(0)), expected = Tally {}
+  expected.add(record)
+  run = time(() => Parser.read_records.parse_wire(load, wire, edit out))
+  if run.tally != expected or out != record { panic("the long record didn't come out whole") }
+  run.took.float_seconds()
 }
 
 // Prints a measurement, and counts it if it's over its limit.
@@ -115,8 +93,8 @@ fn check_padded_records(edit failures: Int) {
   check(edit failures, "one call on zeros that wrap, against peeking", time_wrapped_zeros(), 1.0)
   for delimiter in [start_code, copy "--boundary".bytes] {
     for (size, burst_size, capacity) in [(2000, 1500, 4096), (500_000, 65_536, 1_048_576)] {
-      link = Link { delimiter, burst_size, capacity }
-      ratio = time_against_peeking(link, List.filled(size, delimiter[0]))
+      load = Load { delimiter, max_record_size: size, bursts: :exactly(burst_size), capacity }
+      ratio = time_repeated(load, delimiter[..1])
       check(edit failures, "records of {size} bytes of {delimiter[0]}, against peeking", ratio, 1.0)
     }
   }
@@ -138,8 +116,8 @@ fn check_near_misses(edit failures: Int) {
       (40_000, 65_536, 65_536)
     }
 
-    link = Link { delimiter, burst_size, capacity }
-    ratio = time_against_peeking(link, unit.repeat(size / unit.size))
+    load = Load { delimiter, max_record_size: size, bursts: :exactly(burst_size), capacity }
+    ratio = time_repeated(load, unit)
     name = "{size} bytes of {unit.utf8_lossy()} before {delimiter.utf8_lossy()}, against peeking"
     check(edit failures, name, ratio, 2.0)
   }
