@@ -1,6 +1,6 @@
 // Streams many laps through a large ring. Its requests go from one byte to more than the whole
 // ring, far beyond the sizes that the other tests reach. Then it reads the longest records.
-import ringbuf { Ring }
+import ringbuf { RecordAnswer, Ring }
 
 const capacity = 16_000_057
 const laps = 8
@@ -11,45 +11,66 @@ const period = 251
 const write_sizes = [1, 33, 4096, capacity / 3, capacity + 1]
 const read_sizes = [capacity / 2, 7, 65_537, capacity + 1, 1, capacity / 7]
 
-// Reads a record of exactly the limit and then one a byte longer. The wrap cuts the first one's
-// delimiter, and the second one's doesn't fit. Returns whether every answer was right.
-fn check_longest_records(delimiter: [u8]) -> Bool {
-  limit = capacity - delimiter.size
-  record = List.filled(limit + 1, u8('a'))
-  var ring = Ring.new(capacity), out = List.filled(capacity, u8(0))
+type Mistake { description: Text }
 
-  // A write would slide an empty ring back to the front, so the record goes in behind some padding.
-  padding = ring.write(out[..delimiter.size / 2])
-  early = ring.write(record[..limit])
-  ring.discard(padding)
-  if early != limit or ring.write(delimiter) != delimiter.size { return false }
-  if ring.read_record(delimiter, edit out) != :record(length: limit) { return false }
-  if out[..limit] != record[..limit] or out[limit] != 0 { return false }
-
-  if ring.write(record + delimiter) != capacity { return false }
-  ring.read_record(delimiter, edit out) == :too_long(dropped: limit + 1, has_ended: false)
-    and ring.write(delimiter.last_items(1)) == 1
-    and ring.read_record(delimiter, edit out) == :too_long(dropped: delimiter.size, has_ended: true)
+fn check<T: Equal + Shown>(what: Str, actual: T, expected: T) {
+  if actual != expected {
+    fail Mistake { description: "{what} was {actual}, not {expected}" }
+  }
 }
 
-// Ends one stream with a record of exactly the limit, which wraps, and the next with a full ring.
-// Returns whether every answer was right.
-fn check_last_records(delimiter: [u8]) -> Bool {
+// `out` has to have been all zeros before the call.
+fn check_handed_over(record: [u8], answer: RecordAnswer, out: [u8]) {
+  check("the answer for the longest record", answer, :record(length: record.size))
+  check("the number of its bytes that were right", out.common_prefix(record).size, record.size)
+  check("the byte after it in the buffer", out[record.size], 0)
+}
+
+// Returns a ring that holds `bytes`, at `start` in its storage. A write would slide an empty ring
+// back to the front, so they go in behind some padding, which is then discarded.
+fn ring_holding(bytes: [u8], start: Size) -> Ring {
+  var ring = Ring.new(capacity)
+  padding = ring.write(List.filled(start, u8(0)))
+  early = ring.write(bytes)
+  check("the write behind the padding", early, min(bytes.size, capacity - start))
+  ring.discard(padding)
+  check("the write of the rest", ring.write(bytes[early..]), bytes.size - early)
+  ring
+}
+
+// Reads a record of exactly the limit and then one a byte longer. The wrap cuts the first one's
+// delimiter, and the second one's doesn't fit.
+fn check_longest_records(delimiter: [u8]) {
+  limit = capacity - delimiter.size
+  record = List.filled(limit + 1, u8('a'))
+  var ring = ring_holding(record[..limit], start: delimiter.size / 2)
+  var out = List.filled(capacity, u8(0))
+  check("the write of the delimiter", ring.write(delimiter), delimiter.size)
+  answer = ring.read_record(delimiter, edit out)
+  check_handed_over(record[..limit], answer, out)
+
+  check("the write of an overlong record", ring.write(record + delimiter), capacity)
+  first = ring.read_record(delimiter, edit out)
+  check("the answer for its start", first, :too_long(dropped: limit + 1, has_ended: false))
+  check("the write of its delimiter's last byte", ring.write(delimiter.last_items(1)), 1)
+  second = ring.read_record(delimiter, edit out)
+  check("the answer for its end", second, :too_long(dropped: delimiter.size, has_ended: true))
+}
+
+// Ends one stream with a record of exactly the limit, whose last byte wraps, and the next with a
+// full ring.
+fn check_last_records(delimiter: [u8]) {
   limit = capacity - delimiter.size
   bytes = List.filled_by(capacity, i => u8('c' + i % 23))
-  var ring = Ring.new(capacity), out = List.filled(capacity, u8(0))
+  var ring = ring_holding(bytes[..limit], start: delimiter.size + 1)
+  var out = List.filled(capacity, u8(0))
+  answer = ring.closing_read(delimiter, edit out)
+  check_handed_over(bytes[..limit], answer, out)
 
-  // As above, the padding keeps a write from sliding. This much leaves just the last byte to wrap.
-  padding = ring.write(out[..delimiter.size + 1])
-  early = ring.write(bytes[..limit])
-  ring.discard(padding)
-  if early + ring.write(bytes[early..limit]) != limit { return false }
-  if ring.closing_read(delimiter, edit out) != :record(length: limit) { return false }
-  if out[..limit] != bytes[..limit] or out[limit] != 0 { return false }
-
-  ring.write(bytes) == capacity
-    and ring.closing_read(delimiter, edit out) == :too_long(dropped: capacity, has_ended: true)
-    and ring.closing_read(delimiter, edit out) == :not_yet
+  check("the write that fills the ring", ring.write(bytes), capacity)
+  first = ring.closing_read(delimiter, edit out)
+  check("the answer for a full ring", first, :too_long(dropped: capacity, has_ended: true))
+  check("the answer after that", ring.closing_read(delimiter, edit out), :not_yet)
 }
 
 fn main() -> u8 {
@@ -79,8 +100,13 @@ fn main() -> u8 {
 
   half = "a".repeat(capacity / 4)
   for delimiter in ["\r\n", "{half}b{half}"] {
-    if not check_longest_records(delimiter) or not check_last_records(delimiter) {
-      Log.line("the longest records went wrong, with a delimiter of {delimiter.size}")
+    check_longest_records(delimiter) catch e {
+      Log.line("reading records with a delimiter of {delimiter.size}: {e.description}")
+      return 1
+    }
+
+    check_last_records(delimiter) catch e {
+      Log.line("closing reads with a delimiter of {delimiter.size}: {e.description}")
       return 1
     }
   }
