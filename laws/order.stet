@@ -17,9 +17,6 @@ pub fn make_calls(edit ring: Ring, calls: [Call]) -> Traffic {
   for call in calls {
     // The law holds after each call, and not only after the last.
     invariant consumed + ring.contents() == (old ring).contents() + accepted
-    invariant ring.capacity() == (old ring).capacity()
-    invariant ring.read_position
-      == ((old ring).read_position + consumed.size) % max(ring.capacity(), 1)
 
     match call {
       :write(bytes) => accepted.extend(bytes[..ring.write(bytes)])

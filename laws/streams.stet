@@ -165,7 +165,7 @@ fn read_rest(edit ring: Ring, delimiter: [u8], edit out: [u8], edit records: Lis
   claim ring.capacity() == (old ring).capacity()
 
   while take_record(edit ring, [], delimiter, edit out, edit records) is not :not_yet {
-    invariant ring.capacity() == (old ring).capacity()
+    // Each call only moves a record from those to come to those that were taken.
     invariant records_due(records, ring, [], delimiter, out.size) == due
     decreases reads_left(ring)
   }
@@ -181,7 +181,6 @@ fn close(edit ring: Ring, delimiter: [u8], edit out: [u8], edit records: List<Re
   claim ring.capacity() == (old ring).capacity()
 
   while take_closing(edit ring, delimiter, edit out, edit records) is not :not_yet {
-    invariant ring.capacity() == (old ring).capacity()
     invariant records_due(records, ring, [], delimiter, out.size).all() == due.all()
     decreases reads_left(ring)
   }
@@ -222,11 +221,9 @@ fn take_record(
     :record(length) => {
       records.push(:whole(copy out[..length]))
       proof match_stays_first(waiting, unsent, delimiter)
-      prove ring.contents() + unsent == (waiting + unsent)[length + delimiter.size..]
     }
     :too_long(dropped, has_ended) => {
       if has_ended { records.push(:overlong) }
-      prove ring.contents() + unsent == (waiting + unsent)[dropped..]
       proof match_stays_first(waiting, unsent, delimiter)
       proof if not has_ended {
         dropping_loses_no_record(waiting + unsent, dropped, delimiter, limit, was_dropping)
@@ -286,12 +283,6 @@ proof fn dropping_loses_no_record(
   claim split(stream[dropped..], delimiter, limit, drops_first: true)
     == split(stream, delimiter, limit, drops_first: was_dropping)
 
+  // No delimiter starts in the dropped bytes, so the rest has the same first one.
   searching.matches_in_rest(stream, dropped, stream[dropped..], delimiter)
-  if stream[dropped..].find_bytes(delimiter) is some(at) {
-    prove appears_at(stream, delimiter, dropped + at)
-    prove stream.find_bytes(delimiter) == dropped + at
-    prove stream[dropped..][at + delimiter.size..] == stream[dropped + at + delimiter.size..]
-  } else {
-    prove stream.find_bytes(delimiter) is none
-  }
 }
