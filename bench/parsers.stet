@@ -1,4 +1,4 @@
-// Two ways to take the records from a ring, which bench/records and test/speed time side by side.
+// Two ways to take the records from a ring, which bench/records and tests/speed.stet compare.
 import random
 import ringbuf { Ring }
 
